@@ -1,0 +1,13 @@
+# Notes
+
+## Open questions
+- **Which bus is it?** The spec doesn't say. We assume classic CAN, as haul trucks use for J1939, and that every frame has 64 bits of data, including those in service. A shorter message in service is counted as a full one.
+- **May a message in service be sent more often?** We assume that its receivers are safest if it isn't. So it keeps its period, unless a value that's already in it now requires a shorter one. That value can't move, so the message is sped up. We don't count its receivers as needing new software, since their layout is the same.
+
+## Rules that must always hold
+1. Every value is sent, in one place, at least as often as I asked.
+2. A value travels in a frame of its own sender.
+3. A value in service stays in its message at its exact offset, and no message in service is dropped, slowed or given to another sender.
+4. No two fields share a bit, and none runs past the end of its frame.
+5. A plan that exceeds my load limit is never presented as acceptable.
+6. I'm told of every receiver that needs new software, and of no other.
