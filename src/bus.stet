@@ -1,0 +1,61 @@
+// The shared cable, and the load that periodic frames put on it.
+//
+// Load is worked out in whole numbers, by counting the frames that are sent in a week. Nearly every
+// period in real use divides a week, so the count is exact. For any other it's rounded up.
+
+pub const frame_bits = 64  // The data in each frame.
+
+const week_seconds = 7 * 24 * 60 * 60
+const week_micros = week_seconds * 1_000_000
+
+pub type Period = Int where it >= 1           // In microseconds.
+pub type Bitrate = Int where it >= 1          // In bits per second.
+pub type Limit = Int where 0 <= it <= 10_000  // In hundredths of a percent.
+
+// The two sizes of CAN identifier. `wire_bits` is the most that a frame can take on the cable, with
+// its header, its checksum, the worst case of stuff bits and the gap that follows it.
+pub table Identifier | bits: u8 | wire_bits: u8 {
+  standard           | 11       | 135
+  extended           | 29       | 160
+}
+
+pub data Bus { bitrate: Bitrate, identifier: Identifier, limit: Limit }
+
+pub fn sends_per_week(period: Period) -> Int {
+  claim (result - 1) * period < week_micros <= result * period
+
+  (week_micros - 1) / period + 1
+}
+
+// The share of the cable's time that frames with these periods take, in hundredths of a percent.
+// It's rounded up, so a load that's over a limit never looks equal to it.
+pub fn Bus.load(self, periods: [Period]) -> i128 {
+  // The load is never understated.
+  claim every span: Size { @takes_at_most(periods, span, result) }
+
+  // For periods that divide a week, it's the lowest figure that isn't.
+  claim if every period in periods { week_micros % period == 0 } {
+    not @takes_at_most(periods, week_micros, result - 1)
+  }
+
+  var sends = i128(0)
+  for at, period in periods {
+    invariant every span: Size {
+      frames_due(periods[..at], span) * week_micros <= sends * span
+    }
+
+    sends += sends_per_week(period)
+  }
+
+  used = sends * @identifier.wire_bits * 10_000
+  available = i128(@bitrate) * week_seconds
+  (used + available - 1) / available
+}
+
+// Whether the frames that fall due in `span` microseconds take at most `share` hundredths of a
+// percent of that time. For a span that all the periods divide, this is the exact load.
+pub spec fn Bus.takes_at_most(self, periods: [Period], span: Int, share: Int) -> Bool {
+  frames_due(periods, span) * @identifier.wire_bits * 1_000_000 * 10_000 <= share * @bitrate * span
+}
+
+spec fn frames_due(periods: [Period], span: Int) -> Int { periods.sum(period => span / period) }

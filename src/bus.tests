@@ -1,0 +1,27 @@
+const j1939 = Bus { bitrate: 250_000, identifier: :extended, limit: 4000 }
+
+test "loads, worked by hand" {
+  expect j1939.load([]) == 0
+
+  // 100 frames of 160 bits in each second are 16,000 of 250,000 bits.
+  expect j1939.load([10_000]) == 640
+  expect Bus { ..j1939, identifier: :standard }.load([10_000]) == 540
+
+  // Each of these takes 2.1333…%, so rounding them one at a time would give too much.
+  expect j1939.load([30_000]) == 214
+  expect j1939.load([30_000, 30_000, 30_000]) == 640
+}
+
+test "the rarest frame still counts" { expect j1939.load([10_000, Int.max_value()]) == 641 }
+
+test "the load may be far above the whole cable" {
+  expect Bus { ..j1939, bitrate: 1 }.load([1]) == 1_600_000_000_000
+}
+
+// A stuff bit can follow the first five bits, and then every four, up to the end of the checksum.
+test "a frame's size on the wire follows from its format" {
+  for (identifier, header) in [(Identifier.standard, 19), (Identifier.extended, 39)] {
+    stuffed = header + 64 + 15
+    expect identifier.wire_bits == stuffed + (stuffed - 1) / 4 + 13
+  }
+}
