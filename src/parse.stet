@@ -1,0 +1,203 @@
+// Reads a truck's description, which has one statement on each line. README.md gives the format.
+must only panic explicitly
+
+import ./bus { Bitrate, Bus, Identifier, Limit, Period, frame_bits }
+import ./truck { Frame, Offset, Place, Receiver, Truck, Value, Width, field_mask }
+
+// `line` is none if the mistake is that something is missing.
+pub data BadInput { line: Int?, reason: Text }
+
+// A mistake in one statement, before its line number is known.
+type Mistake { reason: Text }
+
+// A field may name a value that's listed later, so fields are looked up at the end.
+type FieldLine { line: Int, value: Text, place: Place }
+
+type Draft {
+  bitrate: Bitrate? = none,
+  identifier: Identifier? = none,
+  limit: Limit? = none,
+  values: Map<Text, Value> = Map(),
+  messages: List<Frame> = [],
+  message_names: Set<Text> = Set(),
+  open_message: Size? = none,  // The message that a field on the next line would belong to.
+  fields: List<FieldLine> = [],
+}
+
+pub fn parse_truck(text: Str) -> Truck fails BadInput {
+  var draft = Draft {}
+  for index, line in text.trim_prefix("\u{feff}").lines() {
+    (statement, _) = line.cut('#')
+    if statement.is_blank() { continue }
+    draft.add_statement(statement.words().list(), index + 1) catch e {
+      fail BadInput { line: index + 1, reason: e.reason }
+    }
+  }
+
+  bitrate = draft.bitrate else fail BadInput { line: none, reason: "no bitrate is given" }
+  limit = draft.limit else fail BadInput { line: none, reason: "no limit is given" }
+
+  var taken = List.filled(draft.messages.size, u64(0))
+  for field in draft.fields {
+    put_in_service(field, draft.messages, edit draft.values, edit taken) catch e {
+      fail BadInput { line: field.line, reason: e.reason }
+    }
+  }
+
+  Truck {
+    bus: Bus { bitrate, identifier: draft.identifier else :extended, limit },
+    values: draft.values.values(),
+    messages: draft.messages,
+  }
+}
+
+fn Draft.add_statement(edit self, words: [Str], line: Int) {
+  open_message = @open_message.take()
+  match words {
+    ["bitrate", number] => set_once(edit @bitrate, parse_bitrate(number), "bitrate")
+    ["identifier", bits] => set_once(edit @identifier, parse_identifier(bits), "identifier")
+    ["limit", percent] => set_once(edit @limit, parse_limit(percent), "limit")
+    ["value", name, sender, width, period, ..] => {
+      if @values.has(name) { fail Mistake { reason: "value {name} is listed twice" } }
+      @values[name] = Value {
+        name: parse_name(name),
+        sender: parse_name(sender),
+        width: parse_width(width),
+        period: parse_period(period),
+        receivers: parse_receivers(words[5..]),
+      }
+    }
+    ["message", name, sender, period] => {
+      if @message_names.has(name) { fail Mistake { reason: "message {name} is listed twice" } }
+      @message_names.add(name)
+      @open_message = @messages.size
+      @messages.push(Frame {
+        name: parse_name(name),
+        sender: parse_name(sender),
+        period: parse_period(period),
+      })
+    }
+    ["field", value, offset] => {
+      frame = open_message else fail Mistake { reason: "a field has to follow its message" }
+      @open_message = frame
+      @fields.push(FieldLine { line, value, place: Place { frame, offset: parse_offset(offset) } })
+    }
+    else => fail Mistake { reason: "expected {usage(words)}" }
+  }
+}
+
+fn usage(words: [Str]) -> Text {
+  match words {
+    ["bitrate", ..] => "bitrate BITS_PER_SECOND"
+    ["identifier", ..] => "identifier BITS"
+    ["limit", ..] => "limit PERCENT%"
+    ["value", ..] => "value NAME SENDER WIDTH PERIOD RECEIVER..."
+    ["message", ..] => "message NAME SENDER PERIOD"
+    ["field", ..] => "field VALUE OFFSET"
+    else => "bitrate, identifier, limit, value, message or field"
+  }
+}
+
+fn set_once<T>(edit setting: T?, take choice: T, name: Str) {
+  if setting is not none { fail Mistake { reason: "the {name} is given twice" } }
+  setting = choice
+}
+
+// No plan could mend a layout that's already wrong, so it's refused here, where its line is known.
+fn put_in_service(
+  field: FieldLine,
+  messages: [Frame],
+  edit values: Map<Text, Value>,
+  edit taken: [u64],
+) {
+  require taken.size == messages.size
+
+  name = field.value
+  place = field.place
+  message = messages.get(place.frame) else panic("a field follows its message")
+  edit value = values.get(name) else fail Mistake { reason: "no value is named {name}" }
+  if value.in_service is not none { fail Mistake { reason: "{name} is in service twice" } }
+  if value.sender != message.sender {
+    fail Mistake {
+      reason: "{name} is sent by {value.sender}, but {message.name} by {message.sender}",
+    }
+  }
+
+  if place.offset + value.width > frame_bits {
+    fail Mistake { reason: "{name} runs past the end of {message.name}" }
+  }
+
+  mask = field_mask(place.offset, value.width)
+  if taken[place.frame] & mask != 0 {
+    fail Mistake { reason: "{name} overlaps another field of {message.name}" }
+  }
+
+  taken[place.frame] |= mask
+  value.in_service = place
+}
+
+fn parse_name(word: Str) -> Text {
+  if word.is_empty() or not word.bytes.all(b => b.is_letter() or b.is_digit() or "_-.".has(b)) {
+    fail unexpected(word, "a name made of ASCII letters, digits, _, - and .")
+  }
+
+  word
+}
+
+fn parse_receivers(words: [Str]) -> List<Receiver> {
+  var receivers = List<Receiver>(), seen = Set<Text>()
+  for word in words {
+    name = parse_name(word.trim_prefix("+"))
+    if seen.has(name) { fail Mistake { reason: "receiver {name} is listed twice" } }
+    seen.add(name)
+    receivers.push(Receiver { name, is_added: word.starts_with("+") })
+  }
+
+  receivers
+}
+
+fn parse_bitrate(word: Str) -> Bitrate {
+  number_in(word, 1, Int.max_value()) else fail unexpected(word, "a bitrate such as 250000")
+}
+
+fn parse_identifier(word: Str) -> Identifier {
+  Identifier.all.first_where(kind => word == "{kind.bits}") else fail unexpected(word, "11 or 29")
+}
+
+fn parse_width(word: Str) -> Width {
+  number_in(word, 1, frame_bits) else fail unexpected(word, "a width from 1 to 64 bits")
+}
+
+fn parse_offset(word: Str) -> Offset {
+  number_in(word, 0, frame_bits - 1) else fail unexpected(word, "an offset from 0 to 63")
+}
+
+fn parse_limit(word: Str) -> Limit {
+  if quantity(word, "%", 2) is some(share) and Limit.of(share) is some(limit) { return limit }
+  fail unexpected(word, "a limit from 0% to 100%, with at most two decimal places")
+}
+
+fn parse_period(word: Str) -> Period {
+  micros = quantity(word, "ms", 3) else quantity(word, "s", 6)
+  if micros is some(count) and Period.of(count) is some(period) { return period }
+  fail unexpected(word, "a period above zero in whole microseconds, written like 12.5ms or 1s")
+}
+
+fn number_in(word: Str, low: Int, high: Int) -> Int? {
+  claim if result is some(number) { low <= number <= high }
+
+  number = try Int.of(try word.to_u64())
+  if low <= number <= high { number } else { none }
+}
+
+// Reads a decimal that ends with a unit, and moves its point right. With 3 places, 1.5ms is 1500.
+fn quantity(word: Str, unit: Str, places: u8) -> Int? {
+  (whole, after_point) = (try word.strip_suffix(unit)).cut('.')
+  fraction = after_point else "0"
+  if whole.is_empty() or not (1 <= fraction.size <= places) { return none }
+  number_in(whole + fraction.pad_end(places, '0'), 0, Int.max_value())
+}
+
+fn unexpected(word: Str, wanted: Str) -> Mistake {
+  Mistake { reason: "expected {wanted}, but found \"{word}\"" }
+}

@@ -1,0 +1,102 @@
+const sample = """
+  bitrate 250000  # J1939
+  limit 37.5%
+
+  message EEC1 engine 20ms
+    field speed 24
+
+    field mode 0
+  value speed engine 16 20ms dash +logger
+  value mode engine 4 1.5s
+  value oil engine 16 12.5ms dash
+  """
+
+test "reads every kind of statement" {
+  expect parse_truck(sample) == Truck {
+    bus: Bus { bitrate: 250_000, identifier: :extended, limit: 3750 },
+    messages: [Frame { name: "EEC1", sender: "engine", period: 20_000 }],
+    values: [
+      Value {
+        name: "speed",
+        sender: "engine",
+        width: 16,
+        period: 20_000,
+        receivers: [Receiver { name: "dash" }, Receiver { name: "logger", is_added: true }],
+        in_service: Place { frame: 0, offset: 24 },
+      },
+      Value {
+        name: "mode",
+        sender: "engine",
+        width: 4,
+        period: 1_500_000,
+        in_service: Place { frame: 0, offset: 0 },
+      },
+      Value {
+        name: "oil",
+        sender: "engine",
+        width: 16,
+        period: 12_500,
+        receivers: [Receiver { name: "dash" }],
+      },
+    ],
+  }
+
+  expect parse_truck("identifier 11\n{sample}").bus.identifier == :standard
+}
+
+test "reads a file that was saved on Windows" {
+  expect parse_truck("\u{feff}" + sample.replace("\n", "\r\n")) == parse_truck(sample)
+}
+
+test "periods and limits are read exactly" {
+  expect parse_period("0.001ms") == 1 and parse_period("0.000001s") == 1
+  expect parse_period("9223372036854.775807s") == Int.max_value()
+  expect parse_limit("0%") == 0 and parse_limit("0.05%") == 5 and parse_limit("100%") == 10_000
+}
+
+test "a number that's out of range or has no unit is refused" {
+  expect parse_period(
+    each("0ms", "10", "-1s", "+1s", ".5s", "1.s", "1.2.3s", "1.0001ms", "9223372036855s", "5m")
+  ) fails Mistake { .. }
+  expect parse_limit(each("40", "0.4", "100.01%", "-1%", "1.005%", "%")) fails Mistake { .. }
+  expect parse_width(each("0", "65", "8.0", "99999999999999999999")) fails Mistake { .. }
+  expect parse_offset(each("-1", "64")) fails Mistake { .. }
+  expect parse_bitrate(each("0", "250k")) fails Mistake { .. }
+  expect parse_identifier("12") fails Mistake { .. }
+}
+
+// What's wrong with the sample once these lines follow it, starting at line 11.
+fn complaint(lines: Str) -> Text {
+  _ = parse_truck("{sample}\n{lines}") catch e { return "{e.line else 0}: {e.reason}" }
+  "nothing"
+}
+
+test "a mistake is reported with its line" {
+  expect complaint("limit 50%") == "11: the limit is given twice"
+  expect complaint("value oil brakes 8 1s") == "11: value oil is listed twice"
+  expect complaint("message EEC1 brakes 1s") == "11: message EEC1 is listed twice"
+  expect complaint("value air brakes 8 1s dash +dash") == "11: receiver dash is listed twice"
+  expect complaint("value air brakes 8")
+    == "11: expected value NAME SENDER WIDTH PERIOD RECEIVER..."
+  expect complaint("signal air")
+    == "11: expected bitrate, identifier, limit, value, message or field"
+  expect complaint("field oil 40") == "11: a field has to follow its message"
+  expect complaint("value air brakes 8 1s dash, logger")
+    == `11: expected a name made of ASCII letters, digits, _, - and ., but found "dash,"`
+}
+
+test "a layout in service that breaks a rule is refused" {
+  expect complaint("message M engine 1s\nfield air 0") == "12: no value is named air"
+  expect complaint("message M engine 1s\nfield mode 0") == "12: mode is in service twice"
+  expect complaint("message M hoist 1s\nfield oil 0") == "12: oil is sent by engine, but M by hoist"
+  expect complaint("message M engine 1s\nfield oil 49") == "12: oil runs past the end of M"
+
+  two_fields = "value fan engine 1 1s\nmessage M engine 1s\nfield oil 48\nfield fan"
+  expect complaint("{two_fields} 47") == "nothing"
+  expect complaint("{two_fields} {each(48, 63)}") == "14: fan overlaps another field of M"
+}
+
+test "the bitrate and the limit have no default" {
+  expect parse_truck("") fails BadInput { line: none, reason: "no bitrate is given" }
+  expect parse_truck("bitrate 1") fails BadInput { line: none, reason: "no limit is given" }
+}

@@ -1,0 +1,37 @@
+// What the engineers know about a truck: its bus, its values and the messages in service.
+import ./bus { Bus, Period, frame_bits }
+
+pub type Width = Int where 1 <= it <= frame_bits
+pub type Offset = Int where 0 <= it < frame_bits
+
+// A periodic message, which is either in service or planned.
+pub data Frame { name: Text, sender: Text, period: Period }
+
+// Where a value travels: an index into a list of frames, and the value's first bit in that frame.
+pub data Place { frame: Size, offset: Offset }
+
+// `is_added` marks a receiver that doesn't read the value yet, even if the value is in service.
+pub data Receiver { name: Text, is_added: Bool = false }
+
+pub data Value {
+  name: Text,
+  sender: Text,
+  width: Width,
+  period: Period,  // The longest that its receivers can wait between two readings.
+  receivers: List<Receiver> = [],
+  in_service: Place? = none,  // Its place among the truck's messages, or none if it's new.
+}
+
+pub data Truck { bus: Bus, values: List<Value>, messages: List<Frame> }
+
+// The bits of a frame that a field takes.
+pub fn field_mask(offset: Offset, width: Width) -> u64 {
+  require offset + width <= frame_bits
+  claim every bit in 0..64 { has_bit(result, bit) == (offset <= bit < offset + width) } by bits
+
+  (u64.max_value() >> (frame_bits - width)) <<% offset
+}
+
+expect field_mask(0, 64) == u64.max_value()
+expect field_mask(4, 3) == 0b111_0000
+expect field_mask(63, 1) == u64(1) << 63
