@@ -34,9 +34,7 @@ pub fn Bus.load(self, periods: [Period]) -> i128 {
   claim every span: Size { @takes_at_most(periods, span, result) }
 
   // For periods that divide a week, it's the lowest figure that isn't.
-  claim if every period in periods { week_micros % period == 0 } {
-    not @takes_at_most(periods, week_micros, result - 1)
-  }
+  claim if all_divide_week(periods) { not @takes_at_most(periods, week_micros, result - 1) }
 
   var sends = i128(0)
   for at, period in periods {
@@ -59,3 +57,7 @@ pub spec fn Bus.takes_at_most(self, periods: [Period], span: Int, share: Int) ->
 }
 
 spec fn frames_due(periods: [Period], span: Int) -> Int { periods.sum(period => span / period) }
+
+pub spec fn all_divide_week(periods: [Period]) -> Bool {
+  every period in periods { week_micros % period == 0 }
+}

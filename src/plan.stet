@@ -1,0 +1,132 @@
+// The rules that every plan obeys. The packer only proposes a layout, and the check here decides.
+import ./bus { Period, all_divide_week, frame_bits }
+import ./truck { Frame, Place, Truck, Value, field_mask }
+
+// The frames begin with the truck's messages, in their order, and `places[i]` is for value i.
+pub data Layout { frames: List<Frame>, places: List<Place> }
+
+// A layout that has passed the check. Nothing else can be reported.
+pub type Plan { pub readonly truck: Truck, pub readonly layout: Layout }
+  claim obeys_rules(@truck, @layout)
+
+spec fn obeys_rules(truck: Truck, layout: Layout) -> Bool {
+  carries_every_value(truck.values, layout)
+    and keeps_messages(truck.messages, layout.frames)
+    and has_no_overlap(truck.values, layout.places)
+}
+
+spec fn carries_every_value(values: [Value], layout: Layout) -> Bool {
+  layout.places.size == values.size and every i, value in values {
+    place = layout.places[i]
+    place.frame < layout.frames.size
+      and layout.frames[place.frame].sender == value.sender
+      and layout.frames[place.frame].period <= value.period
+      and place.offset + value.width <= 64
+      and (value.in_service is none or value.in_service == place)
+  }
+}
+
+spec fn keeps_messages(messages: [Frame], frames: [Frame]) -> Bool {
+  messages.size <= frames.size and every i, message in messages {
+    frames[i].name == message.name
+      and frames[i].sender == message.sender
+      and frames[i].period <= message.period
+  }
+}
+
+// No bit of any frame belongs to two values.
+spec fn has_no_overlap(values: [Value], places: [Place]) -> Bool {
+  places.size == values.size and every i in 0..values.size {
+    every j in 0..i {
+      every bit in 0..64 {
+        not (places[i].frame == places[j].frame
+          and covers(values[i], places[i], bit)
+          and covers(values[j], places[j], bit))
+      }
+    }
+  }
+}
+
+spec fn covers(value: Value, place: Place, bit: Int) -> Bool {
+  place.offset <= bit < place.offset + value.width
+}
+
+// Returns none if the layout breaks a rule. Its load is a separate matter.
+pub fn Plan.checked(take truck: Truck, take layout: Layout) -> Plan? {
+  claim (result is not none) == obeys_rules(old truck, old layout)
+  claim if result is some(plan) { plan.truck == old truck and plan.layout == old layout }
+
+  if layout.places.size != truck.values.size { return none }
+  if layout.frames.size < truck.messages.size { return none }
+
+  for i, message in truck.messages {
+    frame = layout.frames[i]
+    if frame.name != message.name or frame.sender != message.sender { return none }
+    if frame.period > message.period { return none }
+  }
+
+  for i, value in truck.values {
+    place = layout.places[i]
+    frame = try layout.frames.get(place.frame)
+    if frame.sender != value.sender or frame.period > value.period { return none }
+    if place.offset + value.width > frame_bits { return none }
+    if value.in_service is some(fixed) and fixed != place { return none }
+  }
+
+  if not are_apart(truck.values, layout.places, layout.frames.size) { return none }
+  Plan { truck, layout }
+}
+
+fn are_apart(values: [Value], places: [Place], frame_count: Size) -> Bool {
+  proved require places.size == values.size
+  proved require every i, place in places {
+    place.frame < frame_count and place.offset + values[i].width <= frame_bits
+  }
+
+  claim result == has_no_overlap(values, places)
+
+  var taken = List.filled(frame_count, u64(0))
+  for i, place in places {
+    invariant taken.size == frame_count
+    invariant has_no_overlap(values[..i], places[..i])
+    invariant every frame in 0..frame_count {
+      every bit in 0..64 {
+        has_bit(taken[frame], bit) == any j in 0..i {
+          places[j].frame == frame and covers(values[j], places[j], bit)
+        }
+      }
+    }
+
+    mask = field_mask(place.offset, values[i].width)
+    if taken[place.frame] & mask != 0 { return false }
+    taken[place.frame] |= mask
+  }
+
+  true
+}
+
+// In hundredths of a percent. It counts every frame, including those already in service.
+pub fn Plan.load(self) -> i128 {
+  claim every span: Size { @truck.bus.takes_at_most(@periods(), span, result) }
+
+  @truck.bus.load(@periods())
+}
+
+pub fn Plan.is_acceptable(self) -> Bool {
+  claim if result { @stays_within_limit() }
+  claim if all_divide_week(@periods()) and @stays_within_limit() { result }
+
+  @load() <= @truck.bus.limit
+}
+
+// There's no span of time whose frames need more of the cable than the limit allows.
+pub spec fn Plan.stays_within_limit(self) -> Bool {
+  every span: Size { @truck.bus.takes_at_most(@periods(), span, @truck.bus.limit) }
+}
+
+fn Plan.periods(self) -> List<Period> {
+  claim result.size == @layout.frames.size
+  claim every i, frame in @layout.frames { result[i] == frame.period }
+
+  @layout.frames.map(frame => frame.period)
+}

@@ -1,0 +1,73 @@
+import ./parse { parse_truck }
+
+fn sample_truck(limit: Str = "40%") -> Truck {
+  parse_truck("""
+    bitrate 250000
+    limit {limit}
+    value speed engine 16 20ms
+    value oil engine 8 100ms
+    value air brakes 8 100ms
+    message EEC1 engine 20ms
+      field speed 8
+    message idle engine 1s
+    """) catch e {
+    panic("{e.reason}")
+  }
+}
+
+fn sample_layout() -> Layout {
+  Layout {
+    frames: [
+      Frame { name: "EEC1", sender: "engine", period: 20_000 },
+      Frame { name: "idle", sender: "engine", period: 1_000_000 },
+      Frame { name: "new", sender: "brakes", period: 100_000 },
+    ],
+    places: [
+      Place { frame: 0, offset: 8 },
+      Place { frame: 0, offset: 0 },
+      Place { frame: 2, offset: 8 },
+    ],
+  }
+}
+
+fn passes_after(change: fn(edit Layout)) -> Bool {
+  var layout = sample_layout()
+  change(edit layout)
+  Plan.checked(sample_truck(), layout) is not none
+}
+
+test "fields may touch each other and the end of the frame" {
+  offset = each(0, 24, 56)
+  expect passes_after((edit layout) => { layout.places[1].offset = offset })
+}
+
+test "fields may not overlap or run past the end" {
+  offset = each(1, 8, 12, 23, 57)
+  expect not passes_after((edit layout) => { layout.places[1].offset = offset })
+}
+
+test "a value has to be sent, often enough, by its own sender" {
+  expect not passes_after((edit layout) => layout.places.truncate(2))
+  expect not passes_after((edit layout) => { layout.places[2].frame = 3 })
+  expect not passes_after((edit layout) => { layout.frames[2].period = 100_001 })
+  expect not passes_after((edit layout) => { layout.places[1].frame = 2 })
+}
+
+test "what's in service stays as it is" {
+  expect not passes_after((edit layout) => { layout.places[0].offset = 16 })
+  expect not passes_after((edit layout) => { layout.frames[0].name = "EEC2" })
+  expect not passes_after((edit layout) => { layout.frames[1].period = 2_000_000 })
+  expect not passes_after((edit layout) => { layout.frames[1].sender = "brakes" })
+  expect not passes_after((edit layout) => {
+    layout.frames.push(Frame { name: "other", sender: "engine", period: 20_000 })
+    layout.places[0].frame = 3
+  })
+}
+
+// The frames are sent 50 + 1 + 10 times a second, which is 9,760 bits, or 3.904%.
+test "a load that's over the limit by a hair isn't acceptable" {
+  (limit, is_acceptable) = each(("3.9%", false), ("3.91%", true))
+  plan = Plan.checked(sample_truck(limit), sample_layout()) else panic("the sample is valid")
+  expect plan.load() == 391
+  expect plan.is_acceptable() == is_acceptable
+}
