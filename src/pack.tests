@@ -1,0 +1,54 @@
+import ./parse { parse_truck }
+import ./plan { Plan }
+import ./samples { Sample }
+
+// Packs a truck, and says where each value went.
+fn packed(statements: Str) -> List<Text> {
+  truck = parse_truck("bitrate 250000\nlimit 40%\n{statements}")
+  layout = pack(truck)
+  expect Plan.checked(truck, layout) is not none
+  layout.places.map(place => {
+    frame = layout.frames[place.frame]
+    "{frame.name} {frame.period / 1000}ms {place.offset}"
+  })
+}
+
+test "every layout obeys the rules" (sample: Sample) {
+  truck = parse_truck(sample.text())
+  expect Plan.checked(truck, pack(truck)) is not none
+}
+
+test "a slow value rides in its own sender's faster frame" {
+  expect packed("value a engine 32 1s\nvalue b engine 32 10ms\nvalue c brakes 8 1s")
+    == ["engine.1 10ms 0", "engine.1 10ms 32", "brakes.1 1000ms 0"]
+}
+
+test "spare space is used if it's wide enough and sent often enough" {
+  in_service = "value a engine 16 100ms\nmessage M engine 100ms\nfield a 16\n"
+  expect packed("{in_service}value b engine 32 100ms\nvalue c engine 16 1s")
+    == ["M 100ms 16", "M 100ms 32", "M 100ms 0"]
+  expect packed("{in_service}value b engine 33 100ms") == ["M 100ms 16", "engine.1 100ms 0"]
+  expect packed("{in_service}value b engine 8 99ms") == ["M 100ms 16", "engine.1 99ms 0"]
+  expect packed("{in_service}value b brakes 8 100ms") == ["M 100ms 16", "brakes.1 100ms 0"]
+}
+
+test "a message with no fields is all spare" {
+  expect packed("message M engine 1s\nvalue a engine 64 1s") == ["M 1000ms 0"]
+}
+
+test "a message is sped up for a value that's in it, and is never slowed" {
+  expect packed("value a engine 8 50ms\nvalue b engine 8 50ms\nmessage M engine 1s\nfield a 0")
+    == ["M 50ms 0", "M 50ms 8"]
+  expect packed("value a engine 8 1s\nmessage M engine 50ms\nfield a 0") == ["M 50ms 0"]
+}
+
+test "values of whole bytes start on byte boundaries" {
+  expect packed("value a engine 11 1s\nvalue b engine 8 1s")
+    == ["engine.1 1000ms 8", "engine.1 1000ms 0"]
+  expect packed("value a engine 3 1s\nvalue b engine 16 1s\nmessage M engine 1s\nfield a 0")
+    == ["M 1000ms 0", "M 1000ms 48"]
+}
+
+test "a new frame doesn't take the name of a message in service" {
+  expect packed("message engine.1 engine 1s\nvalue a engine 8 10ms") == ["engine.2 10ms 0"]
+}
