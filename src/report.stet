@@ -1,0 +1,82 @@
+// Writes a plan out for an engineer: the verdict, who needs new software, and each frame's layout.
+import unicode
+import ./bus { Period }
+import ./plan { Plan }
+import ./truck { Frame, Offset, Value }
+import ./updates { receivers_to_update, senders_to_update }
+
+pub fn report(plan: Plan) -> Text {
+  claim if result.starts_with("ACCEPTABLE") { plan.stays_within_limit() }
+
+  "{verdict(plan)}\n\n{software(plan)}{layouts(plan)}"
+}
+
+fn verdict(plan: Plan) -> Text {
+  load = percent(plan.load())
+  limit = percent(plan.truck.bus.limit)
+  if plan.is_acceptable() {
+    "ACCEPTABLE: the bus load is {load}, within the limit of {limit}."
+  } else {
+    "REJECTED: the bus load is {load}, over the limit of {limit}. Don't install this plan."
+  }
+}
+
+fn software(plan: Plan) -> Text {
+  receivers = receivers_to_update(plan.truck.values).entry_list().sorted_by(entry => entry.key[..])
+  var text = "Receivers that need new software:"
+  text.add(if receivers.is_empty() { " (none)\n" } else { "\n" })
+  for entry in receivers { text.add("  {entry.key}, to read {entry.value.join(" ")}\n") }
+
+  senders = senders_to_update(plan)
+  names = if senders.is_empty() { "(none)" } else { senders.join(" ") }
+  text + "Senders that need new software: {names}\n"
+}
+
+fn layouts(plan: Plan) -> Text {
+  var contents = List.filled(plan.layout.frames.size, List<Size>())
+  for index, place in plan.layout.places { contents[place.frame].push(index) }
+
+  var text = ""
+  for index, frame in plan.layout.frames {
+    text.add("\n{heading(plan, frame, plan.truck.messages.get(index))}\n")
+    rows = contents[index]
+      .sorted_by(value => plan.layout.places[value].offset)
+      .map(value => field_row(plan.truck.values[value], plan.layout.places[value].offset))
+    for line in unicode.format_table(rows, []).lines() { text.add("  {line}\n") }
+  }
+
+  text
+}
+
+fn heading(plan: Plan, frame: Frame, message: Frame?) -> Text {
+  status = match message {
+    none => "new"
+    some(before) if before.period == frame.period => "in service"
+    some(before) => "in service, sped up from {millis(before.period)}"
+  }
+
+  load = percent(plan.truck.bus.load([frame.period]))
+  "{frame.name} from {frame.sender} every {millis(frame.period)}, load {load} ({status})"
+}
+
+fn field_row(value: Value, offset: Offset) -> List<Text> {
+  [
+    "bits {offset}-{offset + value.width - 1}",
+    value.name,
+    "needs {millis(value.period)}",
+    if value.in_service is none { "new" } else { "in service" },
+  ]
+}
+
+fn percent(hundredths: i128) -> Text {
+  require hundredths >= 0
+
+  "{hundredths / 100}.{Int(hundredths % 100).zero_pad(2)}%"
+}
+
+fn millis(period: Period) -> Text {
+  "{period / 1000}.{(period % 1000).zero_pad(3)}".without_trailing_zeros() + "ms"
+}
+
+expect percent(5) == "0.05%" and percent(12_340) == "123.40%"
+expect millis(100_000) == "100ms" and millis(12_500) == "12.5ms" and millis(1) == "0.001ms"
