@@ -1,10 +1,15 @@
 // One sender's packing problem, with the offsets left out. Each run of spare bits in a message in
 // service is a bin, and so is each new frame. Only the new frames add to the traffic.
-import ./bus { Period, frame_bits }
+import ./bus { Period, frame_bits, sends_per_week }
 import ./truck { Place, Width }
 
-// A new value. `value` is its index in the truck's list.
-pub data Item { value: Size, width: Width, period: Period }
+// A new value. `value` is its index in the truck's list, and `sends` is how many times a week it
+// has to be sent.
+pub data Item { value: Size, width: Width, period: Period, sends: Int }
+
+pub fn Item.new(value: Size, width: Width, period: Period) -> Item {
+  Item { value, width, period, sends: sends_per_week(period) }
+}
 
 // A run of spare bits in a message that's sent at this period.
 pub data Gap { start: Place, width: Width, period: Period }
@@ -14,6 +19,34 @@ pub data Gap { start: Place, width: Width, period: Period }
 pub data Bin { gap: Gap?, items: List<Item> = [] }
 
 pub fn Bin.capacity(self) -> Width { @gap?.width else frame_bits }
+
+// The frames that this bin adds to the bus in a week.
+pub fn Bin.traffic(self) -> Int {
+  if @gap is none and @items.first() is some(fastest) { fastest.sends } else { 0 }
+}
+
+// No packing has less traffic than this. For each period, it counts the new frames that have to be
+// at least that fast, going by the bits to carry, and by the values too wide to share a frame.
+pub fn least_traffic(items: [Item], gaps: [Gap]) -> Int {
+  by_period = gaps.sorted_by(gap => gap.period)
+  var next_gap = 0, excess_bits = 0, excess_wide = 0, frames = 0, traffic = 0
+  for item in items.sorted_by(item => item.period) {
+    while by_period.get(next_gap) is some(gap) and gap.period <= item.period {
+      excess_bits -= gap.width
+      excess_wide -= Int(gap.width > frame_bits / 2)
+      next_gap += 1
+    }
+
+    excess_bits += item.width
+    excess_wide += Int(item.width > frame_bits / 2)
+    if max(excess_bits.ceil_div(frame_bits), excess_wide) > frames {
+      frames += 1
+      traffic += item.sends
+    }
+  }
+
+  traffic
+}
 
 // Takes the items from the fastest to the slowest, and puts each in the tightest space that it
 // fits. In that order, a bin that's sent often enough for one item will do for all that follow.

@@ -50,7 +50,7 @@ fn group_by_sender(truck: Truck, frames: [Frame]) -> List<Sender> {
       taken[place.frame] |= field_mask(place.offset, value.width)
     } else {
       edit sender = senders.get_or_insert_by(value.sender, () => Sender { name: value.sender })
-      sender.items.push(Item { value: index, width: value.width, period: value.period })
+      sender.items.push(Item(index, value.width, value.period))
     }
   }
 

@@ -1,0 +1,44 @@
+// Small packing problems, and their best traffic, which is found by trying every packing.
+import ./bins { Gap, Item }
+import ./samples { Pace }
+import ./truck { Place, Width }
+
+pub data Problem { items: List<Item>, gaps: List<Gap> }
+
+// Keeps few enough items and gaps for `best_traffic`.
+pub fn small_problem(values: [(Width, Pace)], spaces: [(Width, Pace)]) -> Problem {
+  var problem = Problem { items: [], gaps: [] }
+  for index, (width, pace) in values.first_items(7) {
+    problem.items.push(Item(index, width, pace.millis * 1000))
+  }
+
+  for frame, (width, pace) in spaces.first_items(2) {
+    problem.gaps.push(Gap { start: Place { frame, offset: 0 }, width, period: pace.millis * 1000 })
+  }
+
+  problem
+}
+
+type Space { spare: Int, period: Int, is_new: Bool }
+
+pub fn Problem.best_traffic(self) -> Int {
+  best_from(@items, @gaps.map(gap => Space { spare: gap.width, period: gap.period, is_new: false }))
+}
+
+fn best_from(items: [Item], spaces: [Space]) -> Int {
+  item = items.first()
+    else return spaces.sum(space => if space.is_new { 604_800_000_000 / space.period } else { 0 })
+
+  var choices = copy spaces
+  choices.push(Space { spare: 64, period: item.period, is_new: true })
+  var best = Int.max_value()
+  for index, space in choices {
+    if space.spare < item.width or (space.period > item.period and not space.is_new) { continue }
+    var after = copy choices[..max(spaces.size, index + 1)]
+    after[index].spare -= item.width
+    after[index].period = min(space.period, item.period)
+    best = min(best, best_from(items[1..], after))
+  }
+
+  best
+}
