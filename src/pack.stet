@@ -1,7 +1,8 @@
 // Proposes a layout for a truck. Nothing here is trusted, since every layout goes through
 // `Plan.checked`.
 import parallel
-import ./bins { Bin, Gap, Item, first_fill }
+import ./bins { Bin, Gap, Item, first_fill, least_traffic }
+import ./improve { improve }
 import ./plan { Layout }
 import ./truck { Frame, Place, Truck, field_mask }
 
@@ -14,7 +15,10 @@ pub fn pack(truck: Truck) -> Layout {
   names_in_service = Set.of(frames.map(frame => frame.name))
 
   senders = group_by_sender(truck, frames)
-  packings = parallel.map(senders, sender => first_fill(sender.items, sender.gaps))
+  packings = parallel.map(senders, sender => {
+    improve(first_fill(sender.items, sender.gaps), least_traffic(sender.items, sender.gaps))
+  })
+
   for index, sender in senders {
     var number = 0
     for bin in packings[index].sorted_by(bin => bin.items.first()?.period else 0) {

@@ -52,3 +52,10 @@ test "values of whole bytes start on byte boundaries" {
 test "a new frame doesn't take the name of a message in service" {
   expect packed("message engine.1 engine 1s\nvalue a engine 8 10ms") == ["engine.2 10ms 0"]
 }
+
+test "values are swapped to save a frame" {
+  statements = [28, 28, 20, 20, 16, 16].map(width => "engine {width} 10ms")
+  places = packed(List.filled_by(6, i => "value v{i} {statements[i]}").join("\n"))
+  expect places.count(place => place.starts_with("engine.1 10ms")) == 3
+  expect places.count(place => place.starts_with("engine.2 10ms")) == 3
+}
