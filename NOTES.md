@@ -11,3 +11,13 @@
 4. No two fields share a bit, and none runs past the end of its frame.
 5. A plan that exceeds my load limit is never presented as acceptable.
 6. I'm told of every receiver that needs new software, and of no other.
+
+## Other rules
+- A load that equals the limit is acceptable.
+- Printed loads are rounded up to 0.01%, so the frames' figures may add up to a little more than the total.
+- A period that doesn't divide a week, such as 11ms, is counted as up to one frame a week too many. So a plan with such a period is rejected if it's exactly at the limit.
+- A layout in service is refused as bad input if its fields overlap, run past bit 63 or belong to another sender, or if a value is in it twice.
+- A field is one run of bits. A value is never split, and spare bits on either side of a field in service aren't joined.
+- New values of whole bytes start on byte boundaries, unless their run of spare bits has neither end on one.
+- New frames are named `SENDER.1`, `SENDER.2` and so on, fastest first, skipping the names of messages in service. They're printed after those messages.
+- A sender is listed as needing new software if it has a new value, or a message that's sped up.
