@@ -87,8 +87,6 @@ fn are_apart(values: [Value], places: [Place], frame_count: Size) -> Bool {
 
   var taken = List.filled(frame_count, u64(0))
   for i, place in places {
-    invariant taken.size == frame_count
-    invariant has_no_overlap(values[..i], places[..i])
     invariant every frame in 0..frame_count {
       every bit in 0..64 {
         has_bit(taken[frame], bit) == any j in 0..i {
