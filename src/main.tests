@@ -50,6 +50,14 @@ test "a message that's sped up says so, and its new period counts" with scenario
   })
 }
 
+test "a value after a comment that ends with a lone CR still counts" with scenarios {
+  with_tool(() => {
+    outcome = run_command("", input: "bitrate 250000\nlimit 50%\n# c\rvalue a e 64 0.1ms d\r")
+    expect outcome.exit_code == 1
+    expect outcome.stdout.starts_with("REJECTED: the bus load is 640.00%")
+  })
+}
+
 fn refusal(message: Str) -> CommandResult {
   CommandResult { exit_code: 2, stderr: "framepack: {message}\n" }
 }

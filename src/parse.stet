@@ -26,7 +26,11 @@ type Draft {
 
 pub fn parse_truck(text: Str) -> Truck fails BadInput {
   var draft = Draft {}
-  for index, line in text.trim_prefix("\u{feff}").lines() {
+  for index, line in split_lines(text) {
+    if has_unusual_break(line) {
+      fail BadInput { line: index + 1, reason: "a line has to end with LF, CR LF or CR" }
+    }
+
     (statement, _) = line.cut('#')
     if statement.is_blank() { continue }
     draft.add_statement(statement.words().list(), index + 1) catch e {
@@ -49,6 +53,18 @@ pub fn parse_truck(text: Str) -> Truck fails BadInput {
     values: draft.values.values(),
     messages: draft.messages,
   }
+}
+
+fn split_lines(text: Str) -> List<Text> {
+  // A comment can't swallow the statement on the next line.
+  claim every line in result { not line.has('\n') and not line.has('\r') }
+
+  text.replace("\r\n", "\n").replace("\r", "\n").lines().map(line => copy line)
+}
+
+// Some editors start a new line at these and others don't, so there's no telling what was meant.
+fn has_unusual_break(line: Str) -> Bool {
+  ["\u{b}", "\u{c}", "\u{85}", "\u{2028}", "\u{2029}"].any(mark => line.trim().contains(mark))
 }
 
 fn Draft.add_statement(edit self, words: [Str], line: Int) {
@@ -147,6 +163,8 @@ fn parse_name(word: Str) -> Text {
 fn parse_receivers(words: [Str]) -> List<Receiver> {
   var receivers = List<Receiver>(), seen = Set<Text>()
   for word in words {
+    // If a line break is lost, a whole value or message could otherwise pass for more receivers.
+    if micros_in(word) is not none { fail unexpected(word, "a receiver or a new line") }
     name = parse_name(word.trim_prefix("+"))
     if seen.has(name) { fail Mistake { reason: "receiver {name} is listed twice" } }
     seen.add(name)
@@ -178,10 +196,11 @@ fn parse_limit(word: Str) -> Limit {
 }
 
 fn parse_period(word: Str) -> Period {
-  micros = quantity(word, "ms", 3) else quantity(word, "s", 6)
-  if micros is some(count) and Period.of(count) is some(period) { return period }
+  if micros_in(word) is some(count) and Period.of(count) is some(period) { return period }
   fail unexpected(word, "a period above zero in whole microseconds, written like 12.5ms or 1s")
 }
+
+fn micros_in(word: Str) -> Int? { quantity(word, "ms", 3) else quantity(word, "s", 6) }
 
 fn number_in(word: Str, low: Int, high: Int) -> Int? {
   claim if result is some(number) { low <= number <= high }

@@ -48,6 +48,30 @@ test "reads a file that was saved on Windows" {
   expect parse_truck("\u{feff}" + sample.replace("\n", "\r\n")) == parse_truck(sample)
 }
 
+test "any line may end with LF, CR LF or CR, and each counts as one line" {
+  (first, second) = (each("\n", "\r\n", "\r"), each("\n", "\r\n", "\r"))
+  expect parse_truck(sample.replace("\n", first)) == parse_truck(sample)
+  expect complaint("# note{first}value air brakes 8 1s{second}limit 1%")
+    == "13: the limit is given twice"
+}
+
+test "no other kind of line break can hide a statement" {
+  start = each("# note", "value air brakes 8 1s")
+  mark = each("\u{b}", "\u{c}", "\u{85}", "\u{2028}", "\u{2029}")
+  expect complaint("{start}{mark}value fan engine 8 1ms")
+    == "11: a line has to end with LF, CR LF or CR"
+}
+
+test "a page break between lines, and any other text in a comment, is allowed" {
+  expect parse_truck("\u{c}\n# 90 °C\t… Å\n\u{c}{sample}") == parse_truck(sample)
+}
+
+test "a statement that's run into the line above isn't taken for receivers" {
+  expect complaint(
+    "value air brakes 8 1s dash" + each("value fan engine 8 1ms", " message M e 1ms")
+  ) == `11: expected a receiver or a new line, but found "1ms"`
+}
+
 test "periods and limits are read exactly" {
   expect parse_period("0.001ms") == 1 and parse_period("0.000001s") == 1
   expect parse_period("9223372036854.775807s") == Int.max_value()
