@@ -11,6 +11,8 @@
 4. No two fields share a bit, and none runs past the end of its frame.
 5. A plan that exceeds my load limit is never presented as acceptable.
 6. I'm told of every receiver that needs new software, and of no other.
+7. A message in service is sped up only as far as a value that's in service in it requires.
+8. No two frames share a name.
 
 ## Other rules
 - A load that equals the limit is acceptable.

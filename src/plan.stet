@@ -1,6 +1,6 @@
 // The rules that every plan obeys. The packer only proposes a layout, and the check here decides.
 import ./bus { Period, all_divide_week, frame_bits }
-import ./truck { Frame, Place, Truck, Value, field_mask }
+import ./truck { Frame, Place, Truck, Value, field_mask, has_distinct_names }
 
 // The frames begin with the truck's messages, in their order, and `places[i]` is for value i.
 pub data Layout { frames: List<Frame>, places: List<Place> }
@@ -12,6 +12,8 @@ pub type Plan { pub readonly truck: Truck, pub readonly layout: Layout }
 spec fn obeys_rules(truck: Truck, layout: Layout) -> Bool {
   carries_every_value(truck.values, layout)
     and keeps_messages(truck.messages, layout.frames)
+    and speeds_up_only_as_needed(truck, layout.frames)
+    and has_distinct_names(layout.frames)
     and has_no_overlap(truck.values, layout.places)
 }
 
@@ -32,6 +34,18 @@ spec fn keeps_messages(messages: [Frame], frames: [Frame]) -> Bool {
       and frames[i].sender == message.sender
       and frames[i].period <= message.period
   }
+}
+
+// A message's period is its old one, or that of a value that's in service in it.
+spec fn speeds_up_only_as_needed(truck: Truck, frames: [Frame]) -> Bool {
+  truck.messages.size <= frames.size and every i, message in truck.messages {
+    frames[i].period == message.period
+      or any value in truck.values { calls_for(value, i, frames[i].period) }
+  }
+}
+
+spec fn calls_for(value: Value, message: Int, period: Int) -> Bool {
+  value.in_service is some(place) and place.frame == message and value.period == period
 }
 
 // No bit of any frame belongs to two values.
@@ -73,8 +87,46 @@ pub fn Plan.checked(take truck: Truck, take layout: Layout) -> Plan? {
     if value.in_service is some(fixed) and fixed != place { return none }
   }
 
+  if not are_periods_needed(truck, layout.frames) { return none }
+  if not are_names_distinct(layout.frames) { return none }
   if not are_apart(truck.values, layout.places, layout.frames.size) { return none }
   Plan { truck, layout }
+}
+
+fn are_periods_needed(truck: Truck, frames: [Frame]) -> Bool {
+  proved require truck.messages.size <= frames.size
+  claim result == speeds_up_only_as_needed(truck, frames)
+
+  var needs = Set<(Size, Period)>()
+  for at, value in truck.values {
+    invariant every need: (Size, Period) {
+      needs.has(need) == any j in 0..at { calls_for(truck.values[j], need.0, need.1) }
+    }
+
+    if value.in_service is some(place) { needs.add((place.frame, value.period)) }
+  }
+
+  for i, message in truck.messages {
+    if frames[i].period != message.period and not needs.has((i, frames[i].period)) { return false }
+  }
+
+  true
+}
+
+fn are_names_distinct(frames: [Frame]) -> Bool {
+  claim result == has_distinct_names(frames)
+
+  var names = Set<Text>()
+  for at, frame in frames {
+    invariant every name: Text {
+      names.has(name) == any j in 0..at { frames[j].name == name }
+    }
+
+    if names.has(frame.name) { return false }
+    names.add(frame.name)
+  }
+
+  true
 }
 
 fn are_apart(values: [Value], places: [Place], frame_count: Size) -> Bool {

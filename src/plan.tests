@@ -64,6 +64,23 @@ test "what's in service stays as it is" {
   })
 }
 
+test "a message is sped up only as far as a value in service in it needs" {
+  expect not passes_after((edit layout) => { layout.frames[each(0, 1)].period = 10_000 })
+
+  // Value 0 is in service in the first message, and value 1 is new to it.
+  (hurried, period) = (each(0, 1), each(9_999, 10_000, 10_001))
+  var truck = sample_truck(), layout = sample_layout()
+  truck.values[hurried].period = 10_000
+  layout.frames[0].period = period
+  expect (Plan.checked(truck, layout) is not none) == (hurried == 0 and period == 10_000)
+}
+
+test "no two frames share a name" {
+  name = each("EEC1", "idle", "new", "other")
+  frame = Frame { name, sender: "hoist", period: 20_000 }
+  expect passes_after((edit layout) => layout.frames.push(frame)) == (name == "other")
+}
+
 // The frames are sent 50 + 1 + 10 times a second, which is 9,760 bits, or 3.904%.
 test "a load that's over the limit by a hair isn't acceptable" {
   (limit, is_acceptable) = each(("3.9%", false), ("3.91%", true))

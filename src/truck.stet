@@ -24,6 +24,13 @@ pub data Value {
 
 pub data Truck { bus: Bus, values: List<Value>, messages: List<Frame> }
 
+// A frame is known by its name, so two that shared one would read as a single frame.
+pub spec fn has_distinct_names(frames: [Frame]) -> Bool {
+  every i in 0..frames.size {
+    every j in 0..i { frames[i].name != frames[j].name }
+  }
+}
+
 // The bits of a frame that a field takes.
 pub fn field_mask(offset: Offset, width: Width) -> u64 {
   require offset + width <= frame_bits
