@@ -30,6 +30,19 @@ test "a load that equals the limit is acceptable, and one above it is rejected" 
   })
 }
 
+// The example sends 80 frames a second, which at 135 bits each are 4.32% of 250,000.
+test "the identifier's size can decide the verdict" with scenarios {
+  with_tool(() => {
+    truck = example.utf8_lossy().replace("10%", "4.32%")
+    short = run_command("", input: "identifier 11\n{truck}")
+    expect short.exit_code == 0 and short.stdout.starts_with("ACCEPTABLE: the bus load is 4.32%")
+    expect short.stdout.lines().has("EEC1 from engine every 20ms, load 2.70% (in service)")
+
+    long = run_command("", input: "identifier 29\n{truck}")
+    expect long.exit_code == 1 and long.stdout.starts_with("REJECTED: the bus load is 5.12%")
+  })
+}
+
 test "a truck with nothing on its bus" with scenarios {
   with_tool(() => {
     expect run_command("", input: "bitrate 1\nlimit 0%").stdout.lines() == [

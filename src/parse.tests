@@ -1,3 +1,5 @@
+import ./samples { Sample, Unit }
+
 const sample = """
   bitrate 250000  # J1939
   limit 37.5%
@@ -42,6 +44,32 @@ test "reads every kind of statement" {
   }
 
   expect parse_truck("identifier 11\n{sample}").bus.identifier == :standard
+}
+
+test "a generated truck reads back, however it's written" (generated: Sample) {
+  parsed = parse_truck(generated.text())
+  expect parsed.bus.bitrate == generated.bitrate.bits_per_second()
+  expect parsed.bus.identifier.wire_bits == generated.identifier.wire_bits
+  expect parsed.bus.limit == generated.limit
+  expect parsed.messages == List.filled_by(generated.messages.size, i => Frame {
+    name: generated.message_name(i),
+    sender: generated.messages[i].sender.name,
+    period: generated.messages[i].period.micros(),
+  })
+
+  expect parsed.values == generated.listed().map(entry => Value {
+    name: entry.name,
+    sender: entry.value.sender.name,
+    width: entry.value.width,
+    period: entry.value.period.micros(),
+    receivers: Unit.all
+      .filter(unit => entry.value.interests[Int(unit)] != :ignores)
+      .map(unit => Receiver {
+        name: unit.name,
+        is_added: entry.value.interests[Int(unit)] == :is_added,
+      }),
+    in_service: entry.in_service.map(((frame, offset)) => Place { frame, offset }),
+  })
 }
 
 test "reads a file that was saved on Windows" {

@@ -2,15 +2,24 @@
 // go by the generated sample, and use none of the program's own checks.
 import ./pack { pack }
 import ./parse { parse_truck }
-import ./samples { Sample, Unit }
+import ./plan { Layout }
+import ./samples { Hundredths, Sample, Unit, decimal, in_millis }
 
-type PrintedField { value: Text, first: Int, last: Int }
-type PrintedFrame { name: Text, sender: Text, millis: Int, fields: List<PrintedField> = [] }
-type Percent = Int where 0 <= it <= 30
+type PrintedField { value: Text, first: Int, last: Int, needs: Text, status: Text }
 
-fn printed(sample: Sample, limit: Percent = 30) -> Text {
-  parsed = parse_truck(sample.text("{limit}%"))
-  report(Plan.checked(parsed, pack(parsed)) else panic("the layout breaks a rule"))
+type PrintedFrame {
+  name: Text,
+  sender: Text,
+  micros: Int,
+  load: Text,
+  status: Text,
+  fields: List<PrintedField> = [],
+}
+
+fn printed(sample: Sample) -> Text { printed_with(sample, pack(parse_truck(sample.text()))) }
+
+fn printed_with(sample: Sample, layout: Layout) -> Text {
+  report(Plan.checked(parse_truck(sample.text()), layout) else panic("the layout breaks a rule"))
 }
 
 fn number(word: Str) -> Int { word.to_int() else panic("expected a number") }
@@ -18,13 +27,18 @@ fn number(word: Str) -> Int { word.to_int() else panic("expected a number") }
 fn read_frames(text: Str) -> List<PrintedFrame> {
   var frames = List<PrintedFrame>()
   for line in text.lines() {
-    match line.words().list() {
-      [name, "from", sender, "every", period, ..] => {
-        frames.push(PrintedFrame { name, sender, millis: number(period.trim_suffix("ms,")) })
+    words = line.words().list()
+    match words {
+      [name, "from", sender, "every", period, "load", load, ..] => {
+        (whole, fraction) = period.trim_suffix("ms,").cut('.')
+        micros = number(whole + (fraction else "").pad_end(3, '0'))
+        frames.push(PrintedFrame { name, sender, micros, load, status: words[7..].join(" ") })
       }
-      ["bits", range, value, ..] => {
+      ["bits", range, value, "needs", needs, ..] => {
         ends = range.split('-').map(end => number(end))
-        frames[frames.size - 1].fields.push(PrintedField { value, first: ends[0], last: ends[1] })
+        status = words[5..].join(" ")
+        field = PrintedField { value, first: ends[0], last: ends[1], needs, status }
+        frames[frames.size - 1].fields.push(field)
       }
       else => {}
     }
@@ -33,7 +47,25 @@ fn read_frames(text: Str) -> List<PrintedFrame> {
   frames
 }
 
-test "each value is printed once, where it's allowed to be" (sample: Sample) {
+// The period of a message in service, once it's fast enough for the values that are in it.
+fn needed_micros(sample: Sample, message: Int) -> Int {
+  var micros = sample.messages[message].period.micros()
+  for entry in sample.listed() {
+    if entry.in_service?.0 == message { micros = min(micros, entry.value.period.micros()) }
+  }
+
+  micros
+}
+
+// In hundredths of a percent, with both roundings as NOTES.md gives them.
+fn expected_load(sample: Sample, frames: [PrintedFrame]) -> i128 {
+  sends = frames.sum(frame => 604_800_000_000.ceil_div(frame.micros))
+  used = i128(sends) * sample.identifier.wire_bits * 10_000
+  available = i128(sample.bitrate.bits_per_second()) * 604_800
+  used / available + Int(used % available != 0)
+}
+
+test "each value is printed once, as it was listed, where it's allowed to be" (sample: Sample) {
   frames = read_frames(printed(sample))
   listed = sample.listed()
   expect frames.flat_map(frame => frame.fields.map(field => field.value)).sorted()
@@ -45,10 +77,15 @@ test "each value is printed once, where it's allowed to be" (sample: Sample) {
     for field in frame.fields {
       entry = listed.first_where(each => each.name == field.value) else panic("it's listed")
       expect frame.sender == entry.value.sender.name
-      expect frame.millis <= entry.value.pace.millis
+      expect frame.micros <= entry.value.period.micros()
       expect field.last - field.first + 1 == entry.value.width
       expect next_free <= field.first and field.last < 64
-      if entry.in_service is some(place) { expect place == (frame.name, field.first) }
+      expect field.needs == in_millis(entry.value.period.micros())
+      expect field.status == if entry.in_service is none { "new" } else { "in service" }
+      if entry.in_service is some((message, offset)) {
+        expect frame.name == sample.message_name(message) and field.first == offset
+      }
+
       next_free = field.last + 1
     }
   }
@@ -57,38 +94,87 @@ test "each value is printed once, where it's allowed to be" (sample: Sample) {
 test "a message's period changes only for a value that's in service in it" (sample: Sample) {
   frames = read_frames(printed(sample))
   for index, message in sample.messages {
-    var expected = message.pace.millis
-    for entry in sample.listed() {
-      if entry.in_service is some((name, _)) and name == "m{index}" {
-        expected = min(expected, entry.value.pace.millis)
-      }
-    }
-
-    expect frames[index].name == "m{index}" and frames[index].millis == expected
+    frame = frames[index]
+    before = message.period.micros()
+    expect frame.name == sample.message_name(index) and frame.sender == message.sender.name
+    expect frame.micros == needed_micros(sample, index)
+    change = if frame.micros == before { "" } else { ", sped up from {in_millis(before)}" }
+    expect frame.status == "(in service{change})"
   }
 }
 
-test "the verdict follows from the printed frames" (sample: Sample, limit: Percent) {
-  text = printed(sample, limit)
-  bits_per_second = read_frames(text).sum(frame => 160 * 1000 / frame.millis)
-  word = if bits_per_second <= 2500 * limit { "ACCEPTABLE" } else { "REJECTED" }
-  load = bits_per_second.ceil_div(25)
-  expect text.starts_with("{word}: the bus load is {load / 100}.{(load % 100).zero_pad(2)}%,")
+test "new frames are numbered fastest first, and are no faster than they need be" (sample: Sample) {
+  frames = read_frames(printed(sample))
+  (in_service, added) = (frames[..sample.messages.size], frames[sample.messages.size..])
+  for unit in Unit.all {
+    own = added.filter(frame => frame.sender == unit.name)
+    free_names = List
+      .filled_by(frames.size, i => "{unit}.{i + 1}")
+      .filter(name => in_service.all(frame => frame.name != name))
+    expect own.map(frame => frame.name) == free_names[..own.size]
+    expect own.map(frame => frame.micros).is_sorted()
+  }
+
+  for frame in added {
+    expect frame.status == "(new)"
+    expect frame.fields.any(field => field.needs == in_millis(frame.micros))
+  }
+}
+
+test "the loads and the verdict follow from the printed frames" (sample: Sample) {
+  text = printed(sample)
+  frames = read_frames(text)
+  for frame in frames {
+    expect frame.load == "{decimal(expected_load(sample, [frame]), 2)}%"
+  }
+
+  load = expected_load(sample, frames)
+  (shown, limit) = (decimal(load, 2), decimal(sample.limit, 2))
+  expect text.lines()[0]
+    == if load <= sample.limit {
+      "ACCEPTABLE: the bus load is {shown}%, within the limit of {limit}%."
+    } else {
+      "REJECTED: the bus load is {shown}%, over the limit of {limit}%. Don't install this plan."
+    }
+}
+
+test "the verdict turns where the limit meets the load" (sample: Sample) {
+  layout = pack(parse_truck(sample.text()))
+  load = expected_load(sample, read_frames(printed_with(sample, layout)))
+  limit = Hundredths(Int(min(max(load, 1), 10_000)))
+  for near in [limit - 1, limit] {
+    text = printed_with(Sample { ..sample, limit: near }, layout)
+    expect text.starts_with("ACCEPTABLE") == (load <= near)
+  }
 }
 
 test "a receiver is named exactly when it has something new to read" (sample: Sample) {
-  lines = printed(sample).lines().map(line => copy line)
-  for unit in Unit.all {
+  var expected = List<Text>()
+  for unit in Unit.all.sorted_by(unit => unit.name) {
     unread = sample.listed()
-      .filter(entry => entry.value.reader == unit)
-      .filter(entry => entry.in_service is none or entry.value.is_reader_added)
+      .filter(entry => match entry.value.interests[Int(unit)] {
+        :ignores => false
+        :reads => entry.in_service is none
+        :is_added => true
+      })
       .map(entry => entry.name)
-    expected: List<Text> = if unread.is_empty() {
-      []
-    } else {
-      ["  {unit}, to read {unread.join(" ")}"]
-    }
-
-    expect lines.filter(line => line.starts_with("  {unit},")) == expected
+    if not unread.is_empty() { expected.push("\n  {unit}, to read {unread.join(" ")}") }
   }
+
+  list = if expected.is_empty() { " (none)" } else { expected.join("") }
+  expect printed(sample).contains("\nReceivers that need new software:{list}\nSenders")
+}
+
+test "a sender is named exactly when it has a new value or a faster message" (sample: Sample) {
+  var senders = Set<Text>()
+  for entry in sample.listed() {
+    if entry.in_service is none { senders.add(entry.value.sender.name) }
+  }
+
+  for index, message in sample.messages {
+    if needed_micros(sample, index) < message.period.micros() { senders.add(message.sender.name) }
+  }
+
+  list = if senders.is_empty() { "(none)" } else { senders.keys().sorted().join(" ") }
+  expect printed(sample).contains("\nSenders that need new software: {list}\n")
 }
