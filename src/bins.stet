@@ -20,6 +20,38 @@ pub data Bin { gap: Gap?, items: List<Item> = [] }
 
 pub fn Bin.capacity(self) -> Width { @gap?.width else frame_bits }
 
+// The items fit, and the bin is sent often enough for all of them.
+pub spec fn Bin.is_valid(self) -> Bool {
+  total_width(@items) <= @capacity()
+    and is_fastest_first(@items)
+    and every item in @items { is_often_enough(@gap, item.period) }
+}
+
+pub spec fn total_width(items: [Item]) -> Int { items.sum(item => Int(item.width)) }
+
+pub spec fn is_fastest_first(items: [Item]) -> Bool {
+  every i in 0..items.size {
+    every j in 0..i { items[j].period <= items[i].period }
+  }
+}
+
+pub spec fn is_often_enough(gap: Gap?, period: Int) -> Bool {
+  if gap is some(space) { space.period <= period }
+}
+
+// Each item is in one valid bin, each gap is one bin, and the bins have nothing else.
+pub spec fn is_packing(bins: [Bin], items: [Item], gaps: [Gap]) -> Bool {
+  (every bin in bins { bin.is_valid() })
+    and (every item: Item { times_packed(bins, item) == items.count_of(item) })
+    and every gap: Gap { times_used(bins, gap) == gaps.count_of(gap) }
+}
+
+pub spec fn times_packed(bins: [Bin], item: Item) -> Int {
+  bins.sum(bin => bin.items.count_of(item))
+}
+
+pub spec fn times_used(bins: [Bin], gap: Gap) -> Int { bins.count(bin => bin.gap == gap) }
+
 // The frames that this bin adds to the bus in a week.
 pub fn Bin.traffic(self) -> Int {
   if @gap is none and @items.first() is some(fastest) { fastest.sends } else { 0 }
@@ -51,10 +83,27 @@ pub fn least_traffic(items: [Item], gaps: [Gap]) -> Int {
 // Takes the items from the fastest to the slowest, and puts each in the tightest space that it
 // fits. In that order, a bin that's sent often enough for one item will do for all that follow.
 pub fn first_fill(items: [Item], gaps: [Gap]) -> List<Bin> {
+  claim is_packing(result, items, gaps)
+
   var bins = gaps.sorted_by(gap => gap.period).map(gap => Bin { gap })
   var spaces = Spaces {}, next_gap = 0
-  for item in items.sorted_by(item => (item.period, -item.width)) {
+  by_period = items.sorted_by(item => (item.period, -item.width))
+  prove is_fastest_first(by_period)
+  for at, item in by_period {
+    invariant every bin in bins { bin.is_valid() }
+    invariant every other: Item { times_packed(bins, other) == by_period[..at].count_of(other) }
+    invariant every gap: Gap { times_used(bins, gap) == gaps.count_of(gap) }
+    invariant at == by_period.size or every bin in bins {
+      every earlier in bin.items { earlier.period <= by_period[at].period }
+    }
+
+    invariant at == by_period.size or spaces.are_open(bins, by_period[at].period)
+    invariant spaces.leaves_gaps_from(next_gap, bins)
+
     while bins.get(next_gap)?.gap is some(gap) and gap.period <= item.period {
+      invariant spaces.are_open(bins, item.period)
+      invariant spaces.leaves_gaps_from(next_gap, bins)
+
       spaces.add(next_gap, gap.width)
       next_gap += 1
     }
@@ -70,19 +119,60 @@ pub fn first_fill(items: [Item], gaps: [Gap]) -> List<Bin> {
 
 // The bins that have room, filed by how much. Slot n has those with n + 1 spare bits, and bit n of
 // `occupied` says whether there are any, so finding the tightest takes no search.
-type Spaces { slots: List<List<Size>> = List.filled(frame_bits, List<Size>()), occupied: u64 = 0 }
+type Spaces {
+  slots: List<List<Size>> = List.filled(frame_bits, List<Size>()),
+  occupied: u64 = 0,
+  filed: ProofOnly<SpecMap<Int, Int>> = proof_only(SpecMap<Int, Int>()),  // Each bin's spare bits.
+}
+  claim @slots.size == frame_bits
+  claim every n, slot in @slots { has_bit(@occupied, n) == (slot.size > 0) }
+  claim every n, slot in @slots {
+    every i, bin in slot {
+      @filed.get(bin) == n + 1 and every j in 0..i { slot[j] != bin }
+    }
+  }
+
+// Each bin that's filed has the room that it's filed under, and will do for this period.
+spec fn Spaces.are_open(self, bins: [Bin], period: Int) -> Bool {
+  every bin: Size {
+    if @filed.get(bin) is some(spare) {
+      bin < bins.size
+        and total_width(bins[bin].items) + spare == bins[bin].capacity()
+        and is_often_enough(bins[bin].gap, period)
+    }
+  }
+}
+
+spec fn Spaces.leaves_gaps_from(self, first: Int, bins: [Bin]) -> Bool {
+  every i, bin in bins {
+    if i >= first and bin.gap is not none { bin.items.size == 0 and @filed.get(i) is none }
+  }
+}
 
 fn Spaces.add(edit self, bin: Size, spare: Width) {
+  proved require @filed.get(bin) is none
+  claim identical(@filed, (old @filed).with_entry(bin, spare))
+
   @slots[spare - 1].push(bin)
   @occupied |= u64(1) << (spare - 1)
+  @filed = proof_only(@filed.with_entry(bin, spare))
 }
 
 // Returns a bin with at least `width` spare bits, and how many it has.
 fn Spaces.remove_tightest(edit self, width: Width) -> (Size, Width)? {
+  claim if result is some((bin, spare)) {
+    spare >= width
+      and (old @filed).get(bin) == spare
+      and identical(@filed, (old @filed).without(bin))
+  } else {
+    identical(@filed, old @filed)
+  }
+
   large_enough = @occupied >> (width - 1)
   if large_enough == 0 { return none }
   slot = width - 1 + large_enough.trailing_zeros()
   bin = @slots[slot].pop() else panic("an occupied slot has a bin")
   if @slots[slot].is_empty() { @occupied ^= u64(1) << slot }
+  @filed = proof_only(@filed.without(bin))
   (bin, slot + 1)
 }
