@@ -3,8 +3,12 @@
 // Traffic only falls when a frame loses the last of its fastest items, so it can't show whether one
 // move is progress. The search follows `strain` instead, and keeps the packing with the least
 // traffic that it meets. Its seeds and its effort are fixed, so an input always gets the same plan.
+part proofs/improve
+
 import random
-import ./bins { Bin, Item }
+import ./bins {
+  Bin, Gap, Item, is_fastest_first, is_often_enough, times_packed, times_used, total_width,
+}
 import ./bus { frame_bits }
 
 // The search makes one round at each starting heat. In trials, large packings gained the most from
@@ -16,7 +20,12 @@ const fill_weight = 0.6  // The part of the strain that rewards full bins.
 
 // Stops early if the traffic gets down to `goal`. The result may have empty bins.
 pub fn improve(take bins: List<Bin>, goal: Int) -> List<Bin> {
+  proved require every bin in bins { bin.is_valid() }
+  claim is_repacking(result, old bins)
+
   for seed, heat in heats {
+    invariant is_repacking(bins, old bins)
+
     if total_traffic(bins) <= goal { break }
     bins = anneal(bins, goal, heat, seed)
   }
@@ -24,12 +33,24 @@ pub fn improve(take bins: List<Bin>, goal: Int) -> List<Bin> {
   bins
 }
 
+// The bins are valid, and no item or gap has been lost, copied or made up.
+spec fn is_repacking(bins: [Bin], start: [Bin]) -> Bool {
+  (every bin in bins { bin.is_valid() })
+    and (every item: Item { times_packed(bins, item) == times_packed(start, item) })
+    and every gap: Gap { times_used(bins, gap) == times_used(start, gap) }
+}
+
 fn total_traffic(bins: [Bin]) -> Int { bins.sum(bin => bin.traffic()) }
 
 fn anneal(take best: List<Bin>, goal: Int, heat: F64, seed: Int) -> List<Bin> {
+  proved require every bin in best { bin.is_valid() }
+  claim is_repacking(result, old best)
+
   var search = Search(best, seed), least = total_traffic(best)
   steps = steps_per_item * best.sum(bin => bin.items.size)
   for remaining in reverse 0..steps {
+    invariant is_repacking(best, old best) and is_repacking(bins_of(search.slots), old best)
+
     search.step(heat * F64(remaining) / F64(steps))
 
     // On a tie, the cooled packing is the better start for the next round.
@@ -59,26 +80,61 @@ fn strain(bin: Bin) -> F64 {
 // A bin, with the figures that each step would otherwise work out again.
 type Slot { bin: Bin, spare: Int, strain: F64 }
 
+spec fn bins_of(slots: [Slot]) -> [Bin] { slots.map(slot => slot.bin) }
+
+spec fn Slot.is_valid(self) -> Bool {
+  @bin.is_valid() and @spare == @bin.capacity() - total_width(@bin.items)
+}
+
 type Search {
   slots: List<Slot>,
   traffic: Int,
   rng: random.Rng,
   drafts: [Bin; 2],  // The two bins as a trade would leave them. Reusing these saves allocations.
 }
+  claim every slot in @slots { slot.is_valid() }
 
 // What each of two bins gives the other. A bin has at most 64 items, so `leaving` has a bit for
 // each. `spare` is the room that the bins are left with, and `sends` is the fastest moved item's.
 type Trade { leaving: [u64; 2], spare: [Int; 2], sends: Int }
 
+// The items whose bits are set in `mask`.
+spec fn picked(items: [Item], mask: u64) -> [Item] {
+  last = items.last() else return []
+  picked(items[..items.size - 1], mask) + if has_bit(mask, items.size - 1) { [last] } else { [] }
+}
+
+// The room that's recorded for this side is right, and what arrives there is sent often enough.
+spec fn Trade.suits(self, side: Int, own: Slot, other: Slot) -> Bool {
+  require 0 <= side <= 1
+
+  arriving = picked(other.bin.items, @leaving[1 - side])
+  @spare[side]
+      == own.spare + total_width(picked(own.bin.items, @leaving[side])) - total_width(arriving)
+    and every item in arriving { is_often_enough(own.bin.gap, item.period) }
+}
+
 fn Search.new(start: [Bin], seed: Int) -> Search {
+  proved require every bin in start { bin.is_valid() }
+  claim is_repacking(bins_of(result.slots), start)
+
   var bins = start.filter(bin => bin.gap is not none or not bin.items.is_empty())
+  prove every item: Item { times_packed(bins, item) == times_packed(start, item) }
+  prove every gap: Gap { times_used(bins, gap) == times_used(start, gap) }
+  spec kept = bins
   bins.grow_by(spare_frames, Bin { gap: none })
+  proof empty_frames_change_nothing(bins, kept)
+  prove is_repacking(bins, start)
+  slots = bins.map(bin => Slot {
+    bin,
+    spare: bin.capacity() - bin.items.sum(item => Int(item.width)),
+    strain: strain(bin),
+  })
+
+  prove bins_of(slots) == bins
+
   Search {
-    slots: bins.map(bin => Slot {
-      bin,
-      spare: bin.capacity() - bin.items.sum(item => Int(item.width)),
-      strain: strain(bin),
-    }),
+    slots,
     traffic: total_traffic(bins),
     rng: random.new(seed),
     drafts: [Bin { gap: none }, Bin { gap: none }],
@@ -87,12 +143,24 @@ fn Search.new(start: [Bin], seed: Int) -> Search {
 
 // Tries a trade between two bins. One that raises the strain is taken only now and then.
 fn Search.step(edit self, heat: F64) {
+  claim is_repacking(bins_of(@slots), bins_of(old @slots))
+
   pair = [@rng.below(@slots.size), @rng.below(@slots.size)]
   if pair[0] == pair[1] { return }
   trade = propose_trade(@slots, pair, edit @rng) else return
 
   var strains = [0.0; 2], rise = 0.0
   for side in 0..2 {
+    invariant every done in 0..side {
+      is_traded(
+        @drafts[done],
+        @slots[pair[done]].bin,
+        trade.leaving[done],
+        @slots[pair[1 - done]].bin,
+        trade.leaving[1 - done],
+      )
+    }
+
     slot = @slots[pair[side]]
     other = @slots[pair[1 - side]]
     @drafts[side].gap = slot.bin.gap
@@ -110,6 +178,12 @@ fn Search.step(edit self, heat: F64) {
   // Scaling the heat by the items' rate lets slow items settle as finely as fast ones.
   if rise > 0.0 and rise > heat * F64(trade.sends) * -(1.0 - @rng.float()).ln() { return }
 
+  spec drafts = @drafts
+  prove every side in 0..2 {
+    drafts[side].is_valid()
+      and trade.spare[side] == drafts[side].capacity() - total_width(drafts[side].items)
+  }
+
   for side in 0..2 {
     edit slot = @slots[pair[side]]
     @traffic += @drafts[side].traffic() - slot.bin.traffic()
@@ -119,9 +193,31 @@ fn Search.step(edit self, heat: F64) {
   }
 }
 
+spec fn is_traded(bin: Bin, own: Bin, leaving: u64, other: Bin, arriving: u64) -> Bool {
+  bin.gap == own.gap
+    and is_merged(bin.items, own.items, picked(own.items, leaving), picked(other.items, arriving))
+}
+
+spec fn is_merged(merged: [Item], own: [Item], leaving: [Item], arriving: [Item]) -> Bool {
+  is_fastest_first(merged)
+    and total_width(merged) == total_width(own) - total_width(leaving) + total_width(arriving)
+    and (every item in merged { own.has(item) or arriving.has(item) })
+    and every item: Item {
+      merged.count_of(item) == own.count_of(item) - leaving.count_of(item) + arriving.count_of(item)
+    }
+}
+
 // Starts with a move or a swap of random items, and then moves more out of whichever bin is too
 // full. Returns none if that can't make room, or an item would land in a gap that's too slow.
 fn propose_trade(slots: [Slot], pair: [Int; 2], edit rng: random.Rng) -> Trade? {
+  proved require 0 <= pair[0] < slots.size and 0 <= pair[1] < slots.size
+  claim if result is some(offer) {
+    offer.suits(0, slots[pair[0]], slots[pair[1]])
+      and offer.suits(1, slots[pair[1]], slots[pair[0]])
+      and offer.spare[0] >= 0
+      and offer.spare[1] >= 0
+  }
+
   if slots[pair[0]].bin.items.is_empty() { return none }
   var trade = Trade {
     leaving: [0, 0],
@@ -130,11 +226,21 @@ fn propose_trade(slots: [Slot], pair: [Int; 2], edit rng: random.Rng) -> Trade? 
   }
 
   var owes_swap = not slots[pair[1]].bin.items.is_empty() and rng.below(2) == 0, side = 0
+  proof picks_nothing(slots[pair[0]].bin.items, 0)
+  proof picks_nothing(slots[pair[1]].bin.items, 0)
   loop {
+    invariant 0 <= side <= 1
+    invariant trade.suits(0, slots[pair[0]], slots[pair[1]])
+    invariant trade.suits(1, slots[pair[1]], slots[pair[0]])
+    invariant trade.leaving[side].count_ones() < slots[pair[side]].bin.items.size
+    invariant trade.leaving[1 - side].count_ones() <= slots[pair[1 - side]].bin.items.size
+
     items = slots[pair[side]].bin.items
     at = pick_staying(items.size, trade.leaving[side], edit rng)
     item = items[at]
     if slots[pair[1 - side]].bin.gap is some(gap) and gap.period > item.period { return none }
+    proof picks_one_more(items, trade.leaving[side], trade.leaving[side] | (u64(1) <<% at), at)
+    proof counts_one_more(trade.leaving[side], at)
     trade.leaving[side] |= u64(1) << at
     trade.spare[side] += item.width
     trade.spare[1 - side] -= item.width
@@ -149,18 +255,35 @@ fn propose_trade(slots: [Slot], pair: [Int; 2], edit rng: random.Rng) -> Trade? 
 
 // Returns a random one of `count` positions whose bit isn't set in `leaving`. There has to be one.
 fn pick_staying(count: Int, leaving: u64, edit rng: random.Rng) -> Int {
+  proved require leaving.count_ones() < count
+  claim 0 <= result < count and not has_bit(leaving, result)
+
   staying = ~leaving & (u64.max_value() >> (64 - count))
+  prove staying != 0 by { cases count }
+  prove every bit in 0..64 {
+    has_bit(staying, bit) == (bit < count and not has_bit(leaving, bit))
+  } by bits
+
   from = rng.below(count)
+  proof finds_a_set_bit(staying, from)
   (from + staying.rotate_right(from).trailing_zeros()) % 64
 }
 
 // Sets `merged` to the items that stay and those that arrive, in order of period.
 fn merge(own: [Item], leaving: u64, others: [Item], arriving: u64, edit merged: List<Item>) {
+  proved require is_fastest_first(own) and is_fastest_first(others)
+  claim is_merged(merged, own, picked(own, leaving), picked(others, arriving))
+
   merged.clear()
   var waiting = arriving
   for at, item in own {
+    invariant is_part_merged(merged, own, at, leaving, others, arriving, waiting)
+
     if (leaving >> at) & 1 == 1 { continue }
     while waiting != 0 and others[waiting.trailing_zeros()].period < item.period {
+      invariant is_part_merged(merged, own, at, leaving, others, arriving, waiting)
+
+      proof picks_lowest(others, waiting)
       merged.push(others[waiting.trailing_zeros()])
       waiting &= waiting - 1
     }
@@ -169,7 +292,12 @@ fn merge(own: [Item], leaving: u64, others: [Item], arriving: u64, edit merged: 
   }
 
   while waiting != 0 {
+    invariant is_part_merged(merged, own, own.size, leaving, others, arriving, waiting)
+
+    proof picks_lowest(others, waiting)
     merged.push(others[waiting.trailing_zeros()])
     waiting &= waiting - 1
   }
+
+  proof picks_nothing(others, 0)
 }
