@@ -1,45 +1,150 @@
-// Proposes a layout for a truck. Nothing here is trusted, since every layout goes through
+// Proposes a layout for a truck. It's proved to obey the rules, and still goes through
 // `Plan.checked`.
+part proofs/pack
+
 import parallel
-import ./bins { Bin, Gap, Item, first_fill, least_traffic }
+import ./bins {
+  Bin, Gap, Item, first_fill, is_packing, least_traffic, times_packed, times_used, total_width,
+}
+import ./bus { Period }
 import ./improve { improve }
-import ./plan { Layout }
-import ./truck { Frame, Place, Truck, field_mask }
+import ./plan { Layout, keeps_messages, obeys_rules, speeds_up_only_as_needed }
+import ./truck {
+  Frame, Place, Truck, Value, are_disjoint, field_mask, fits, has_distinct_names, misses,
+  places_in_service,
+}
 
 // Senders never share a frame, so each is a problem of its own.
 type Sender { name: Text, items: List<Item> = [], gaps: List<Gap> = [] }
 
+// A layout that obeys the rules so far, though some values have no place yet.
+type Draft { frames: List<Frame>, names: Set<Text>, places: List<Place?>, truck: ProofOnly<Truck> }
+  claim keeps_messages(@truck.messages, @frames) and speeds_up_only_as_needed(@truck, @frames)
+  claim has_distinct_names(@frames) and every frame in @frames { @names.has(frame.name) }
+  claim are_disjoint(@truck.values, @places)
+  claim are_carried(@truck.values, @places, @frames)
+
 pub fn pack(truck: Truck) -> Layout {
-  var frames = frames_in_service(truck)
-  var places = truck.values.map(value => value.in_service)
-  names_in_service = Set.of(frames.map(frame => frame.name))
+  proved require truck.is_consistent()
+  claim obeys_rules(truck, result)
 
-  senders = group_by_sender(truck, frames)
-  packings = parallel.map(senders, sender => {
-    improve(first_fill(sender.items, sender.gaps), least_traffic(sender.items, sender.gaps))
-  })
-
+  var draft = Draft(truck)
+  senders = group_by_sender(truck, draft.frames)
+  packings = parallel.map(senders, sender => sender.packing())
   for index, sender in senders {
-    var number = 0
-    for bin in packings[index].sorted_by(bin => bin.items.first()?.period else 0) {
-      fastest = bin.items.first() else continue
-      start = bin.gap?.start else Place { frame: frames.size, offset: 0 }
-      if bin.gap is none {
-        name = next_name(sender.name, edit number, names_in_service)
-        frames.push(Frame { name, sender: sender.name, period: fastest.period })
-      }
+    invariant identical(draft.truck, truck)
+    invariant every k in 0..index {
+      every item in senders[k].items { draft.has_placed(item.value) }
+    }
 
-      choose_offsets(bin, start, edit places)
+    invariant every k in index..senders.size {
+      every gap in senders[k].gaps { draft.can_use(gap, senders[k].name) }
+    }
+
+    draft.add_bins(sender, packings[index])
+  }
+
+  prove every i in 0..truck.values.size { draft.has_placed(i) }
+  places = draft.places.map(place => place else panic("every new value is in a bin"))
+  prove every i, place in places { draft.places[i] == place }
+  Layout { frames: draft.frames, places }
+}
+
+// The bins are in order of their fastest items.
+fn Sender.packing(self) -> List<Bin> {
+  claim is_packing(result, @items, @gaps)
+
+  bins = improve(first_fill(@items, @gaps), least_traffic(@items, @gaps))
+  bins.sorted_by(bin => bin.items.first()?.period else 0)
+}
+
+fn Draft.new(truck: Truck) -> Draft {
+  proved require truck.is_consistent()
+  claim identical(result.truck, truck) and result.places == places_in_service(truck.values)
+
+  frames = frames_in_service(truck)
+  Draft {
+    names: Set.of(frames.map(frame => frame.name)),
+    frames,
+    places: truck.values.map(value => value.in_service),
+    truck: proof_only(truck),
+  }
+}
+
+fn Draft.add_bins(edit self, sender: Sender, bins: [Bin]) {
+  proved require is_packing(bins, sender.items, sender.gaps) and are_separate(sender.gaps)
+  proved require every item in sender.items { is_new_value(item, sender.name, @truck.values) }
+  proved require every gap in sender.gaps { @can_use(gap, sender.name) }
+  claim @continues(old self) and every item in sender.items { @has_placed(item.value) }
+  claim every gap: Gap {
+    every other: Text {
+      if other != sender.name and (old self).can_use(gap, other) { @can_use(gap, other) }
     }
   }
 
-  Layout { frames, places: places.map(place => place else panic("every new value is in a bin")) }
+  proof packing_has_the_items(bins, sender.items, sender.gaps)
+  proof packing_has_the_gaps(bins, sender.items, sender.gaps)
+  var number = 0
+  for at, bin in bins {
+    invariant @continues(old self)
+    invariant every k in 0..at {
+      every item in bins[k].items { @has_placed(item.value) }
+    }
+
+    invariant every k in at..bins.size {
+      if bins[k].gap is some(gap) { @can_use(gap, sender.name) }
+    }
+
+    invariant every gap: Gap {
+      every other: Text {
+        if other != sender.name and (old self).can_use(gap, other) { @can_use(gap, other) }
+      }
+    }
+
+    @add_bin(sender.name, bin, edit number)
+  }
+}
+
+// `number` is the last one that was given to a new frame of this sender.
+fn Draft.add_bin(edit self, sender: Text, bin: Bin, edit number: Int) {
+  proved require bin.is_valid() and if bin.gap is some(gap) { @can_use(gap, sender) }
+  proved require every item in bin.items { is_new_value(item, sender, @truck.values) }
+  claim @continues(old self) and every item in bin.items { @has_placed(item.value) }
+  claim every gap: Gap {
+    every owner: Text {
+      if (old self).can_use(gap, owner) and are_apart(bin.gap, gap) { @can_use(gap, owner) }
+    }
+  }
+
+  fastest = bin.items.first() else return
+  start = bin.gap?.start else Place { frame: @frames.size, offset: 0 }
+  if bin.gap is none {
+    name = next_name(sender, edit number, @names)
+    @names.add(name)
+    @frames.push(Frame { name, sender, period: fastest.period })
+  }
+
+  prove every item in bin.items { @frames[start.frame].period <= item.period }
+  choose_offsets(bin, start, edit @places, proof_only(@truck.values))
 }
 
 // A message keeps its period, unless that's too long for one of its values, which can't be moved.
 fn frames_in_service(truck: Truck) -> List<Frame> {
+  proved require truck.is_consistent()
+  claim result.size == truck.messages.size and keeps_messages(truck.messages, result)
+  claim speeds_up_only_as_needed(truck, result)
+  claim are_carried(truck.values, places_in_service(truck.values), result)
+
   var frames = truck.messages
-  for value in truck.values {
+  for at, value in truck.values {
+    invariant frames.size == truck.messages.size and keeps_messages(truck.messages, frames)
+    invariant speeds_up_only_as_needed(truck, frames)
+    invariant every i in 0..at {
+      if truck.values[i].in_service is some(fixed) {
+        frames[fixed.frame].period <= truck.values[i].period
+      }
+    }
+
     place = value.in_service else continue
     frames[place.frame].period = min(frames[place.frame].period, value.period)
   }
@@ -48,8 +153,25 @@ fn frames_in_service(truck: Truck) -> List<Frame> {
 }
 
 fn group_by_sender(truck: Truck, frames: [Frame]) -> List<Sender> {
+  claim every i, sender in result {
+    sender.is_part_of(truck.values, frames) and every j in 0..i { result[j].name != sender.name }
+  }
+
+  claim every i, value in truck.values {
+    if value.in_service is none {
+      any sender in result { sender.has_value(i) }
+    }
+  }
+
   var senders = Map<Text, Sender>(), taken = List.filled(frames.size, u64(0))
   for index, value in truck.values {
+    invariant every name, sender in senders {
+      sender.name == name and sender.gaps.size == 0 and sender.is_part_of(truck.values, frames)
+    }
+
+    invariant has_new_values(senders, truck.values, index)
+    invariant taken.size == frames.size and marks_fields(taken, truck.values, index)
+
     if value.in_service is some(place) {
       taken[place.frame] |= field_mask(place.offset, value.width)
     } else {
@@ -59,32 +181,91 @@ fn group_by_sender(truck: Truck, frames: [Frame]) -> List<Sender> {
   }
 
   for index, frame in frames {
-    edit sender = senders.get(frame.sender) else continue
-    var spare = ~taken[index]
-    while spare != 0 {
-      offset = spare.trailing_zeros()
-      width = (~(spare >> offset)).trailing_zeros()
-      sender.gaps.push(Gap { start: Place { frame: index, offset }, width, period: frame.period })
-      spare ^= field_mask(offset, width)
+    invariant every name, sender in senders {
+      sender.name == name
+        and sender.is_part_of(truck.values, frames)
+        and every gap in sender.gaps { gap.start.frame < index }
     }
+
+    invariant has_new_values(senders, truck.values, truck.values.size)
+
+    edit sender = senders.get(frame.sender) else continue
+    gaps = find_gaps(index, frame.period, taken[index])
+    prove every gap in gaps {
+      is_spare(gap, frame.sender, truck.values, places_in_service(truck.values), frames)
+    } by {
+      unmarked_bits_are_clear(taken, truck.values, gap)
+    }
+
+    sender.gaps.append(gaps)
   }
 
   senders.values()
 }
 
-fn next_name(sender: Str, edit number: Int, names_in_service: Set<Text>) -> Text {
+// The runs of bits that aren't `taken` in a frame.
+fn find_gaps(frame: Size, period: Period, taken: u64) -> List<Gap> {
+  claim are_separate(result)
+  claim every gap in result {
+    gap.start.frame == frame and gap.period == period and avoids(gap, taken)
+  }
+
+  var gaps = List<Gap>(), spare = ~taken
+  while spare != 0 {
+    invariant spare & taken == 0 and are_separate(gaps)
+    invariant every gap in gaps {
+      gap.start.frame == frame
+        and gap.period == period
+        and avoids(gap, taken)
+        and gap.start.offset + gap.width <= spare.trailing_zeros()
+    }
+
+    offset = spare.trailing_zeros()
+    width = (~(spare >> offset)).trailing_zeros()
+    proof lowest_run(spare, taken, offset, width)
+    gaps.push(Gap { start: Place { frame, offset }, width, period })
+    spare ^= field_mask(offset, width)
+  }
+
+  gaps
+}
+
+fn next_name(sender: Str, edit number: Int, names_in_use: Set<Text>) -> Text {
+  claim not names_in_use.has(result)
+
   loop {
     number += 1
     name = "{sender}.{number}"
-    if not names_in_service.has(name) { return name }
+    if not names_in_use.has(name) { return name }
   }
 }
 
 // Values of whole bytes go first, and from the top if the bin starts inside a byte. That keeps them
 // on byte boundaries if either end is on one, and leaves the spare bits in a single run.
-fn choose_offsets(bin: Bin, start: Place, edit places: [Place?]) {
+fn choose_offsets(bin: Bin, start: Place, edit places: [Place?], values: ProofOnly<List<Value>>) {
+  spec end = start.offset + bin.capacity()
+  proved require bin.is_valid() and are_disjoint(values, places)
+  proved require is_clear(values, places, start.frame, start.offset, end)
+  proved require every item in bin.items {
+    item.value < values.size and values[item.value].width == item.width
+  }
+
+  claim are_disjoint(values, places) and only_fills(bin, start, values, old places, places)
+  claim every item in bin.items { places[item.value] is not none }
+
+  in_order = bin.items.sorted_by(item => (item.width % 8 != 0, -item.width, item.value))
   var used = 0
-  for item in bin.items.sorted_by(item => (item.width % 8 != 0, -item.width, item.value)) {
+  for at, item in in_order {
+    invariant used == total_width(in_order[..at]) and used >= 0
+    invariant are_disjoint(values, places) and only_fills(bin, start, values, old places, places)
+    invariant every k in 0..at { places[in_order[k].value] is not none }
+    invariant if start.offset % 8 == 0 {
+      is_clear(values, places, start.frame, start.offset + used, end)
+    } else {
+      is_clear(values, places, start.frame, start.offset, end - used)
+    }
+
+    prove used + item.width <= bin.capacity()
     within = if start.offset % 8 == 0 { used } else { bin.capacity() - used - item.width }
     places[item.value] = Place { frame: start.frame, offset: start.offset + within }
     used += item.width

@@ -9,7 +9,7 @@ pub data Layout { frames: List<Frame>, places: List<Place> }
 pub type Plan { pub readonly truck: Truck, pub readonly layout: Layout }
   claim obeys_rules(@truck, @layout)
 
-spec fn obeys_rules(truck: Truck, layout: Layout) -> Bool {
+pub spec fn obeys_rules(truck: Truck, layout: Layout) -> Bool {
   carries_every_value(truck.values, layout)
     and keeps_messages(truck.messages, layout.frames)
     and speeds_up_only_as_needed(truck, layout.frames)
@@ -28,7 +28,7 @@ spec fn carries_every_value(values: [Value], layout: Layout) -> Bool {
   }
 }
 
-spec fn keeps_messages(messages: [Frame], frames: [Frame]) -> Bool {
+pub spec fn keeps_messages(messages: [Frame], frames: [Frame]) -> Bool {
   messages.size <= frames.size and every i, message in messages {
     frames[i].name == message.name
       and frames[i].sender == message.sender
@@ -37,7 +37,7 @@ spec fn keeps_messages(messages: [Frame], frames: [Frame]) -> Bool {
 }
 
 // A message's period is its old one, or that of a value that's in service in it.
-spec fn speeds_up_only_as_needed(truck: Truck, frames: [Frame]) -> Bool {
+pub spec fn speeds_up_only_as_needed(truck: Truck, frames: [Frame]) -> Bool {
   truck.messages.size <= frames.size and every i, message in truck.messages {
     frames[i].period == message.period
       or any value in truck.values { calls_for(value, i, frames[i].period) }

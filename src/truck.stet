@@ -24,6 +24,40 @@ pub data Value {
 
 pub data Truck { bus: Bus, values: List<Value>, messages: List<Frame> }
 
+// The layout in service obeys the rules, apart from periods, which a plan can mend.
+pub spec fn Truck.is_consistent(self) -> Bool {
+  has_distinct_names(@messages)
+    and (every value in @values {
+      if value.in_service is some(place) { fits(value, place, @messages) }
+    })
+    and are_disjoint(@values, places_in_service(@values))
+}
+
+pub spec fn places_in_service(values: [Value]) -> [Place?] { values.map(value => value.in_service) }
+
+// The value is inside a frame of its own sender.
+pub spec fn fits(value: Value, place: Place, frames: [Frame]) -> Bool {
+  place.frame < frames.size
+    and frames[place.frame].sender == value.sender
+    and place.offset + value.width <= 64
+}
+
+// No two of the values that have a place overlap.
+pub spec fn are_disjoint(values: [Value], places: [Place?]) -> Bool {
+  places.size == values.size and every i in 0..values.size {
+    every j in 0..values.size {
+      if i != j and places[i] is some(a) and places[j] is some(b) {
+        misses(a, values[i].width, b.frame, b.offset, b.offset + values[j].width)
+      }
+    }
+  }
+}
+
+// A field is wholly outside the bits `from..to` of a frame.
+pub spec fn misses(place: Place, width: Int, frame: Int, from: Int, to: Int) -> Bool {
+  place.frame != frame or place.offset + width <= from or to <= place.offset
+}
+
 // A frame is known by its name, so two that shared one would read as a single frame.
 pub spec fn has_distinct_names(frames: [Frame]) -> Bool {
   every i in 0..frames.size {

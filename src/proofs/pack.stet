@@ -1,0 +1,215 @@
+// Terms and lemmas for the proof that the packer's layout obeys the rules.
+part of pack
+
+// Each value that has a place is sent properly there, and each value in service has its own.
+spec fn are_carried(values: [Value], places: [Place?], frames: [Frame]) -> Bool {
+  places.size == values.size and every i, value in values {
+    (value.in_service is none or value.in_service == places[i])
+      and if places[i] is some(place) {
+        fits(value, place, frames) and frames[place.frame].period <= value.period
+      }
+  }
+}
+
+// No value has any of the bits `from..to` of this frame.
+spec fn is_clear(values: [Value], places: [Place?], frame: Int, from: Int, to: Int) -> Bool {
+  places.size == values.size and every i, value in values {
+    if places[i] is some(place) { misses(place, value.width, frame, from, to) }
+  }
+}
+
+// The gap is an unused part of one of this sender's frames.
+spec fn is_spare(
+  gap: Gap,
+  sender: Text,
+  values: [Value],
+  places: [Place?],
+  frames: [Frame],
+) -> Bool {
+  Place { frame, offset } = gap.start
+  frame < frames.size
+    and frames[frame].sender == sender
+    and frames[frame].period == gap.period
+    and offset + gap.width <= 64
+    and is_clear(values, places, frame, offset, offset + gap.width)
+}
+
+spec fn are_apart(first: Gap?, second: Gap?) -> Bool {
+  if first is some(a) and second is some(b) {
+    misses(a.start, a.width, b.start.frame, b.start.offset, b.start.offset + b.width)
+  }
+}
+
+spec fn are_separate(gaps: [Gap]) -> Bool {
+  every i in 0..gaps.size {
+    every j in 0..i { are_apart(gaps[i], gaps[j]) }
+  }
+}
+
+spec fn is_new_value(item: Item, sender: Text, values: [Value]) -> Bool {
+  values.get(item.value) is some(value)
+    and value.in_service is none
+    and value.sender == sender
+    and value.width == item.width
+    and value.period == item.period
+}
+
+spec fn Sender.is_part_of(self, values: [Value], frames: [Frame]) -> Bool {
+  are_separate(@gaps)
+    and (every item in @items { is_new_value(item, @name, values) })
+    and every gap in @gaps {
+      is_spare(gap, @name, values, places_in_service(values), frames)
+    }
+}
+
+spec fn Sender.has_value(self, value: Int) -> Bool {
+  any item in @items { item.value == value }
+}
+
+spec fn has_new_values(senders: Map<Text, Sender>, values: [Value], count: Int) -> Bool {
+  every i, value in values {
+    if i < count and value.in_service is none {
+      senders.get(value.sender) is some(sender) and sender.has_value(i)
+    }
+  }
+}
+
+// `taken` has a bit set for each bit that the first `count` values have in service.
+spec fn marks_fields(taken: [u64], values: [Value], count: Int) -> Bool {
+  every i, value in values {
+    if i < count and value.in_service is some(place) {
+      place.frame < taken.size and every bit in 0..64 {
+        if place.offset <= bit < place.offset + value.width { has_bit(taken[place.frame], bit) }
+      }
+    }
+  }
+}
+
+spec fn avoids(gap: Gap, taken: u64) -> Bool {
+  end = gap.start.offset + gap.width
+  end <= 64 and every bit in 0..64 {
+    if gap.start.offset <= bit < end { not has_bit(taken, bit) }
+  }
+}
+
+spec fn Draft.can_use(self, gap: Gap, sender: Text) -> Bool {
+  is_spare(gap, sender, @truck.values, @places, @frames)
+}
+
+spec fn Draft.has_placed(self, value: Int) -> Bool {
+  0 <= value < @places.size and @places[value] is not none
+}
+
+spec fn Draft.continues(self, earlier: Draft) -> Bool {
+  identical(@truck, earlier.truck) and every i in 0..@places.size {
+    if earlier.has_placed(i) { @has_placed(i) }
+  }
+}
+
+// The only places that have changed are those of the bin's items, which are now inside it.
+spec fn only_fills(
+  bin: Bin,
+  start: Place,
+  values: [Value],
+  earlier: [Place?],
+  places: [Place?],
+) -> Bool {
+  earlier.size == values.size and places.size == values.size and every i, value in values {
+    places[i] == earlier[i]
+      or (places[i] is some(place)
+        and place.frame == start.frame
+        and start.offset <= place.offset <= start.offset + bin.capacity() - value.width
+        and any item in bin.items { item.value == i })
+  }
+}
+
+proof fn packing_has_the_items(bins: [Bin], items: [Item], gaps: [Gap]) {
+  require is_packing(bins, items, gaps)
+  claim every bin in bins {
+    every item in bin.items { items.has(item) }
+  }
+
+  claim every item in items {
+    any bin in bins { bin.items.has(item) }
+  }
+
+  prove every item: Item {
+    items.has(item) == any bin in bins { bin.items.has(item) }
+  } by {
+    counts_items(bins, item)
+  }
+}
+
+proof fn counts_items(bins: [Bin], item: Item) {
+  claim times_packed(bins, item) >= 0
+  claim (times_packed(bins, item) > 0) == any bin in bins { bin.items.has(item) }
+
+  if bins.size > 0 { counts_items(bins[..bins.size - 1], item) }
+}
+
+proof fn packing_has_the_gaps(bins: [Bin], items: [Item], gaps: [Gap]) {
+  require is_packing(bins, items, gaps), are_separate(gaps)
+  claim every bin in bins {
+    if bin.gap is some(gap) { gaps.has(gap) }
+  }
+
+  claim every i in 0..bins.size {
+    every j in 0..i { are_apart(bins[j].gap, bins[i].gap) }
+  }
+
+  prove every bin in bins {
+    if bin.gap is some(gap) { times_used(bins, gap) > 0 and gaps.has(gap) }
+  }
+
+  prove every i in 0..bins.size {
+    if bins[i].gap is some(gap) {
+      every j in 0..i { bins[j].gap != gap }
+    }
+  } by {
+    if bins[i].gap is some(own) {
+      separate_gaps_differ(gaps, own)
+      is_used_once(bins, own, i)
+    }
+  }
+}
+
+proof fn separate_gaps_differ(gaps: [Gap], gap: Gap) {
+  require are_separate(gaps)
+  claim gaps.count_of(gap) <= 1
+
+  if gaps.size > 0 { separate_gaps_differ(gaps[..gaps.size - 1], gap) }
+}
+
+proof fn is_used_once(bins: [Bin], gap: Gap, at: Int) {
+  require times_used(bins, gap) <= 1, 0 <= at < bins.size, bins[at].gap == gap
+  claim every j in 0..at { bins[j].gap != gap }
+
+  prove times_used(bins[..at], gap) == 0
+}
+
+proof fn unmarked_bits_are_clear(taken: [u64], values: [Value], gap: Gap) {
+  require marks_fields(taken, values, values.size)
+  require gap.start.frame < taken.size, avoids(gap, taken[gap.start.frame])
+
+  spec from = gap.start.offset
+  claim is_clear(values, places_in_service(values), gap.start.frame, from, from + gap.width)
+
+  // If a field met the gap, they would share the later of their first bits.
+  prove every value in values {
+    if value.in_service is some(place)
+        and not misses(place, value.width, gap.start.frame, from, from + gap.width) {
+      has_bit(taken[place.frame], max(place.offset, from))
+    }
+  }
+}
+
+proof fn lowest_run(spare: u64, taken: u64, offset: Int, width: Int) {
+  require spare != 0, spare & taken == 0, offset == spare.trailing_zeros()
+  require width == (~(spare >> offset)).trailing_zeros()
+  claim width >= 1 and offset + width <= 64 by bits
+  claim every bit in 0..64 {
+    if offset <= bit < offset + width { not has_bit(taken, bit) }
+  } by bits
+
+  claim (spare ^ field_mask(offset, width)).trailing_zeros() >= offset + width by bits
+}
