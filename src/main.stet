@@ -6,7 +6,7 @@ import io
 import system
 import ./pack { pack }
 import ./parse { parse_truck }
-import ./plan { Plan }
+import ./plan { Plan, obeys_rules }
 import ./report { report }
 
 // Packs a truck's sensor values into periodic CAN frames. It reads FILE, or standard input. It
@@ -24,11 +24,14 @@ fn read_text(file: cli.File?) -> Text {
 }
 
 fn make_plan(text: Str) -> Plan {
+  claim if succeeds { result.truck == parse_truck(text) }
+
   truck = parse_truck(text) catch e {
     fail Failure.bad_input(if e.line is some(line) { "line {line}: {e.reason}" } else { e.reason })
   }
 
   layout = pack(truck)
+  prove obeys_rules(truck, layout)  // So the check is only a second line of defense.
   Plan.checked(truck, layout) else panic("the packer proposed a layout that breaks a rule")
 }
 

@@ -10,8 +10,8 @@ import ./bus { Period }
 import ./improve { improve }
 import ./plan { Layout, keeps_messages, obeys_rules, speeds_up_only_as_needed }
 import ./truck {
-  Frame, Place, Truck, Value, are_disjoint, field_mask, fits, has_distinct_names, misses,
-  places_in_service,
+  Frame, Place, Truck, Value, are_disjoint, field_mask, fits, has_distinct_names, is_clear,
+  marks_fields, misses, places_in_service, unmarked_bits_are_clear,
 }
 
 // Senders never share a frame, so each is a problem of its own.
@@ -194,7 +194,7 @@ fn group_by_sender(truck: Truck, frames: [Frame]) -> List<Sender> {
     prove every gap in gaps {
       is_spare(gap, frame.sender, truck.values, places_in_service(truck.values), frames)
     } by {
-      unmarked_bits_are_clear(taken, truck.values, gap)
+      unmarked_bits_are_clear(taken, truck.values, gap.start, gap.width)
     }
 
     sender.gaps.append(gaps)

@@ -2,7 +2,10 @@
 must only panic explicitly
 
 import ./bus { Bitrate, Bus, Identifier, Limit, Period, frame_bits }
-import ./truck { Frame, Offset, Place, Receiver, Truck, Value, Width, field_mask }
+import ./truck {
+  Frame, Offset, Place, Receiver, Truck, Value, Width, are_laid_out, field_mask, has_distinct_names,
+  marks_fields, unmarked_bits_are_clear,
+}
 
 // `line` is none if the mistake is that something is missing.
 pub data BadInput { line: Int?, reason: Text }
@@ -23,8 +26,13 @@ type Draft {
   open_message: Size? = none,  // The message that a field on the next line would belong to.
   fields: List<FieldLine> = [],
 }
+  claim has_distinct_names(@messages)
+  claim every message in @messages { @message_names.has(message.name) }
+  claim every name, value in @values { value.name == name and value.in_service is none }
 
 pub fn parse_truck(text: Str) -> Truck fails BadInput {
+  claim if succeeds { result.is_consistent() }
+
   var draft = Draft {}
   for index, line in split_lines(text) {
     if has_unusual_break(line) {
@@ -41,16 +49,9 @@ pub fn parse_truck(text: Str) -> Truck fails BadInput {
   bitrate = draft.bitrate else fail BadInput { line: none, reason: "no bitrate is given" }
   limit = draft.limit else fail BadInput { line: none, reason: "no limit is given" }
 
-  var taken = List.filled(draft.messages.size, u64(0))
-  for field in draft.fields {
-    put_in_service(field, draft.messages, edit draft.values, edit taken) catch e {
-      fail BadInput { line: field.line, reason: e.reason }
-    }
-  }
-
   Truck {
     bus: Bus { bitrate, identifier: draft.identifier else :extended, limit },
-    values: draft.values.values(),
+    values: with_fields(draft.values, draft.fields, draft.messages),
     messages: draft.messages,
   }
 }
@@ -119,6 +120,32 @@ fn set_once<T>(edit setting: T?, take choice: T, name: Str) {
   setting = choice
 }
 
+// Returns the values, each with the place that its field gives it.
+fn with_fields(
+  take values: Map<Text, Value>,
+  fields: [FieldLine],
+  messages: [Frame],
+) -> List<Value> {
+  proved require every _, value in values { value.in_service is none }
+  claim if succeeds { are_laid_out(result, messages) }
+
+  var taken = List.filled(messages.size, u64(0))
+  for field in fields {
+    invariant are_laid_out(listed(values), messages)
+      and marks_fields(taken, listed(values), values.size)
+
+    put_in_service(field, messages, edit values, edit taken) catch e {
+      fail BadInput { line: field.line, reason: e.reason }
+    }
+  }
+
+  values.values()
+}
+
+spec fn listed(values: Map<Text, Value>) -> [Value] {
+  values.entry_list().map(entry => entry.value)
+}
+
 // No plan could mend a layout that's already wrong, so it's refused here, where its line is known.
 fn put_in_service(
   field: FieldLine,
@@ -127,6 +154,11 @@ fn put_in_service(
   edit taken: [u64],
 ) {
   require taken.size == messages.size
+  proved require are_laid_out(listed(values), messages)
+    and marks_fields(taken, listed(values), values.size)
+  claim if succeeds {
+    are_laid_out(listed(values), messages) and marks_fields(taken, listed(values), values.size)
+  }
 
   name = field.value
   place = field.place
@@ -148,6 +180,7 @@ fn put_in_service(
     fail Mistake { reason: "{name} overlaps another field of {message.name}" }
   }
 
+  proof unmarked_bits_are_clear(taken, listed(old values), place, value.width)
   taken[place.frame] |= mask
   value.in_service = place
 }

@@ -26,11 +26,13 @@ pub data Truck { bus: Bus, values: List<Value>, messages: List<Frame> }
 
 // The layout in service obeys the rules, apart from periods, which a plan can mend.
 pub spec fn Truck.is_consistent(self) -> Bool {
-  has_distinct_names(@messages)
-    and (every value in @values {
-      if value.in_service is some(place) { fits(value, place, @messages) }
-    })
-    and are_disjoint(@values, places_in_service(@values))
+  has_distinct_names(@messages) and are_laid_out(@values, @messages)
+}
+
+pub spec fn are_laid_out(values: [Value], messages: [Frame]) -> Bool {
+  are_disjoint(values, places_in_service(values)) and every value in values {
+    if value.in_service is some(place) { fits(value, place, messages) }
+  }
 }
 
 pub spec fn places_in_service(values: [Value]) -> [Place?] { values.map(value => value.in_service) }
@@ -56,6 +58,43 @@ pub spec fn are_disjoint(values: [Value], places: [Place?]) -> Bool {
 // A field is wholly outside the bits `from..to` of a frame.
 pub spec fn misses(place: Place, width: Int, frame: Int, from: Int, to: Int) -> Bool {
   place.frame != frame or place.offset + width <= from or to <= place.offset
+}
+
+// No value has any of the bits `from..to` of this frame.
+pub spec fn is_clear(values: [Value], places: [Place?], frame: Int, from: Int, to: Int) -> Bool {
+  places.size == values.size and every i, value in values {
+    if places[i] is some(place) { misses(place, value.width, frame, from, to) }
+  }
+}
+
+// `taken` has a bit set for each bit that the first `count` values have in service.
+pub spec fn marks_fields(taken: [u64], values: [Value], count: Int) -> Bool {
+  every i, value in values {
+    if i < count and value.in_service is some(place) {
+      place.frame < taken.size and every bit in 0..64 {
+        if place.offset <= bit < place.offset + value.width { has_bit(taken[place.frame], bit) }
+      }
+    }
+  }
+}
+
+pub proof fn unmarked_bits_are_clear(taken: [u64], values: [Value], start: Place, width: Width) {
+  spec end = start.offset + width
+
+  require marks_fields(taken, values, values.size), start.frame < taken.size
+  require every bit in 0..64 {
+    if start.offset <= bit < end { not has_bit(taken[start.frame], bit) }
+  }
+
+  claim is_clear(values, places_in_service(values), start.frame, start.offset, end)
+
+  // If a field met that run, they would share the later of their first bits.
+  prove every value in values {
+    if value.in_service is some(place)
+        and not misses(place, value.width, start.frame, start.offset, end) {
+      has_bit(taken[place.frame], max(place.offset, start.offset))
+    }
+  }
 }
 
 // A frame is known by its name, so two that shared one would read as a single frame.

@@ -11,13 +11,6 @@ spec fn are_carried(values: [Value], places: [Place?], frames: [Frame]) -> Bool 
   }
 }
 
-// No value has any of the bits `from..to` of this frame.
-spec fn is_clear(values: [Value], places: [Place?], frame: Int, from: Int, to: Int) -> Bool {
-  places.size == values.size and every i, value in values {
-    if places[i] is some(place) { misses(place, value.width, frame, from, to) }
-  }
-}
-
 // The gap is an unused part of one of this sender's frames.
 spec fn is_spare(
   gap: Gap,
@@ -70,17 +63,6 @@ spec fn has_new_values(senders: Map<Text, Sender>, values: [Value], count: Int) 
   every i, value in values {
     if i < count and value.in_service is none {
       senders.get(value.sender) is some(sender) and sender.has_value(i)
-    }
-  }
-}
-
-// `taken` has a bit set for each bit that the first `count` values have in service.
-spec fn marks_fields(taken: [u64], values: [Value], count: Int) -> Bool {
-  every i, value in values {
-    if i < count and value.in_service is some(place) {
-      place.frame < taken.size and every bit in 0..64 {
-        if place.offset <= bit < place.offset + value.width { has_bit(taken[place.frame], bit) }
-      }
     }
   }
 }
@@ -185,22 +167,6 @@ proof fn is_used_once(bins: [Bin], gap: Gap, at: Int) {
   claim every j in 0..at { bins[j].gap != gap }
 
   prove times_used(bins[..at], gap) == 0
-}
-
-proof fn unmarked_bits_are_clear(taken: [u64], values: [Value], gap: Gap) {
-  require marks_fields(taken, values, values.size)
-  require gap.start.frame < taken.size, avoids(gap, taken[gap.start.frame])
-
-  spec from = gap.start.offset
-  claim is_clear(values, places_in_service(values), gap.start.frame, from, from + gap.width)
-
-  // If a field met the gap, they would share the later of their first bits.
-  prove every value in values {
-    if value.in_service is some(place)
-        and not misses(place, value.width, gap.start.frame, from, from + gap.width) {
-      has_bit(taken[place.frame], max(place.offset, from))
-    }
-  }
 }
 
 proof fn lowest_run(spare: u64, taken: u64, offset: Int, width: Int) {
