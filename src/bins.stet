@@ -5,7 +5,7 @@ import ./truck { Place, Width }
 
 // A new value. `value` is its index in the truck's list, and `sends` is how many times a week it
 // has to be sent.
-pub data Item { value: Size, width: Width, period: Period, sends: Int }
+pub data Item { value: Size, width: Width, period: Period, sends: Size }
 
 pub fn Item.new(value: Size, width: Width, period: Period) -> Item {
   Item { value, width, period, sends: sends_per_week(period) }
@@ -53,8 +53,14 @@ pub spec fn times_packed(bins: [Bin], item: Item) -> Int {
 pub spec fn times_used(bins: [Bin], gap: Gap) -> Int { bins.count(bin => bin.gap == gap) }
 
 // The frames that this bin adds to the bus in a week.
-pub fn Bin.traffic(self) -> Int {
+pub fn Bin.traffic(self) -> Size {
   if @gap is none and @items.first() is some(fastest) { fastest.sends } else { 0 }
+}
+
+// Every count in the packer that grows with the input goes through here, which is the only place
+// where it can panic. The largest is the traffic, which has room for 15 million frames at 1us.
+pub fn tally(edit count: Int, more: Int) {
+  count = count.checked_add(more) else panic("a sender has too many values")
 }
 
 // No packing has less traffic than this. For each period, it counts the new frames that have to be
@@ -73,7 +79,7 @@ pub fn least_traffic(items: [Item], gaps: [Gap]) -> Int {
     excess_wide += Int(item.width > frame_bits / 2)
     if max(excess_bits.ceil_div(frame_bits), excess_wide) > frames {
       frames += 1
-      traffic += item.sends
+      tally(edit traffic, item.sends)
     }
   }
 

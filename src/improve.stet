@@ -7,7 +7,7 @@ part proofs/improve
 
 import random
 import ./bins {
-  Bin, Gap, Item, is_fastest_first, is_often_enough, times_packed, times_used, total_width,
+  Bin, Gap, Item, is_fastest_first, is_often_enough, tally, times_packed, times_used, total_width,
 }
 import ./bus { frame_bits }
 
@@ -40,14 +40,18 @@ spec fn is_repacking(bins: [Bin], start: [Bin]) -> Bool {
     and every gap: Gap { times_used(bins, gap) == times_used(start, gap) }
 }
 
-fn total_traffic(bins: [Bin]) -> Int { bins.sum(bin => bin.traffic()) }
+fn total_traffic(bins: [Bin]) -> Int {
+  var traffic = 0
+  for bin in bins { tally(edit traffic, bin.traffic()) }
+  traffic
+}
 
 fn anneal(take best: List<Bin>, goal: Int, heat: F64, seed: Int) -> List<Bin> {
   proved require every bin in best { bin.is_valid() }
   claim is_repacking(result, old best)
 
-  var search = Search(best, seed), least = total_traffic(best)
-  steps = steps_per_item * best.sum(bin => bin.items.size)
+  var search = Search(best, seed), least = total_traffic(best), steps = 0
+  for bin in best { tally(edit steps, steps_per_item * bin.items.size) }
   for remaining in reverse 0..steps {
     invariant is_repacking(best, old best) and is_repacking(bins_of(search.slots), old best)
 
@@ -67,8 +71,13 @@ fn anneal(take best: List<Bin>, goal: Int, heat: F64, seed: Int) -> List<Bin> {
 // A bin's traffic, blended with a cost for each item that's lower the fuller the faster items have
 // left the bin. So, at every period, it pays to fill some bins and drain the others.
 fn strain(bin: Bin) -> F64 {
+  proved require total_width(bin.items) <= bin.capacity()
+  claim never panics
+
   var spare: Int = bin.capacity(), slack = 0.0
-  for item in bin.items {
+  for at, item in bin.items {
+    invariant spare == bin.capacity() - total_width(bin.items[..at]) and 0 <= spare <= 64
+
     left = spare - item.width
     slack += F64(item.sends) * F64(spare * spare - left * left)
     spare = left
@@ -92,7 +101,7 @@ type Search {
   rng: random.Rng,
   drafts: [Bin; 2],  // The two bins as a trade would leave them. Reusing these saves allocations.
 }
-  claim every slot in @slots { slot.is_valid() }
+  claim @slots.size > 0 and every slot in @slots { slot.is_valid() }
 
 // What each of two bins gives the other. A bin has at most 64 items, so `leaving` has a bit for
 // each. `spare` is the room that the bins are left with, and `sends` is the fastest moved item's.
@@ -100,8 +109,16 @@ type Trade { leaving: [u64; 2], spare: [Int; 2], sends: Int }
 
 // The items whose bits are set in `mask`.
 spec fn picked(items: [Item], mask: u64) -> [Item] {
+  claim 0 <= total_width(result) <= total_width(items)
+
   last = items.last() else return []
   picked(items[..items.size - 1], mask) + if has_bit(mask, items.size - 1) { [last] } else { [] }
+}
+
+spec fn stays_below(mask: u64, count: Int) -> Bool {
+  every bit in 0..64 {
+    if has_bit(mask, bit) { bit < count }
+  }
 }
 
 // The room that's recorded for this side is right, and what arrives there is sent often enough.
@@ -111,6 +128,7 @@ spec fn Trade.suits(self, side: Int, own: Slot, other: Slot) -> Bool {
   arriving = picked(other.bin.items, @leaving[1 - side])
   @spare[side]
       == own.spare + total_width(picked(own.bin.items, @leaving[side])) - total_width(arriving)
+    and stays_below(@leaving[side], own.bin.items.size)
     and every item in arriving { is_often_enough(own.bin.gap, item.period) }
 }
 
@@ -144,6 +162,7 @@ fn Search.new(start: [Bin], seed: Int) -> Search {
 // Tries a trade between two bins. One that raises the strain is taken only now and then.
 fn Search.step(edit self, heat: F64) {
   claim is_repacking(bins_of(@slots), bins_of(old @slots))
+  claim never panics except [tally]
 
   pair = [@rng.below(@slots.size), @rng.below(@slots.size)]
   if pair[0] == pair[1] { return }
@@ -186,7 +205,7 @@ fn Search.step(edit self, heat: F64) {
 
   for side in 0..2 {
     edit slot = @slots[pair[side]]
-    @traffic += @drafts[side].traffic() - slot.bin.traffic()
+    tally(edit @traffic, @drafts[side].traffic() - slot.bin.traffic())
     swap(edit slot.bin, edit @drafts[side])
     slot.spare = trade.spare[side]
     slot.strain = strains[side]
@@ -211,6 +230,8 @@ spec fn is_merged(merged: [Item], own: [Item], leaving: [Item], arriving: [Item]
 // full. Returns none if that can't make room, or an item would land in a gap that's too slow.
 fn propose_trade(slots: [Slot], pair: [Int; 2], edit rng: random.Rng) -> Trade? {
   proved require 0 <= pair[0] < slots.size and 0 <= pair[1] < slots.size
+  proved require slots[pair[0]].is_valid() and slots[pair[1]].is_valid()
+  claim never panics
   claim if result is some(offer) {
     offer.suits(0, slots[pair[0]], slots[pair[1]])
       and offer.suits(1, slots[pair[1]], slots[pair[0]])
@@ -236,6 +257,8 @@ fn propose_trade(slots: [Slot], pair: [Int; 2], edit rng: random.Rng) -> Trade? 
     invariant trade.leaving[1 - side].count_ones() <= slots[pair[1 - side]].bin.items.size
 
     items = slots[pair[side]].bin.items
+    prove items.size <= total_width(items) <= 64
+    prove every s in 0..2 { -64 <= trade.spare[s] <= 128 }
     at = pick_staying(items.size, trade.leaving[side], edit rng)
     item = items[at]
     if slots[pair[1 - side]].bin.gap is some(gap) and gap.period > item.period { return none }
@@ -255,7 +278,8 @@ fn propose_trade(slots: [Slot], pair: [Int; 2], edit rng: random.Rng) -> Trade? 
 
 // Returns a random one of `count` positions whose bit isn't set in `leaving`. There has to be one.
 fn pick_staying(count: Int, leaving: u64, edit rng: random.Rng) -> Int {
-  proved require leaving.count_ones() < count
+  proved require leaving.count_ones() < count <= 64
+  claim never panics
   claim 0 <= result < count and not has_bit(leaving, result)
 
   staying = ~leaving & (u64.max_value() >> (64 - count))
@@ -272,6 +296,8 @@ fn pick_staying(count: Int, leaving: u64, edit rng: random.Rng) -> Int {
 // Sets `merged` to the items that stay and those that arrive, in order of period.
 fn merge(own: [Item], leaving: u64, others: [Item], arriving: u64, edit merged: List<Item>) {
   proved require is_fastest_first(own) and is_fastest_first(others)
+  proved require own.size <= 64 and stays_below(arriving, others.size)
+  claim never panics
   claim is_merged(merged, own, picked(own, leaving), picked(others, arriving))
 
   merged.clear()

@@ -4,7 +4,8 @@ part proofs/pack
 
 import parallel
 import ./bins {
-  Bin, Gap, Item, first_fill, is_packing, least_traffic, times_packed, times_used, total_width,
+  Bin, Gap, Item, first_fill, is_packing, least_traffic, tally, times_packed, times_used,
+  total_width,
 }
 import ./bus { Period }
 import ./improve { improve }
@@ -24,6 +25,7 @@ type Draft { frames: List<Frame>, names: Set<Text>, places: List<Place?>, truck:
   claim are_disjoint(@truck.values, @places)
   claim are_carried(@truck.values, @places, @frames)
 
+// `never panics` can't make an exception inside a parallel loop, so each step claims it instead.
 pub fn pack(truck: Truck) -> Layout {
   proved require truck.is_consistent()
   claim obeys_rules(truck, result)
@@ -44,15 +46,13 @@ pub fn pack(truck: Truck) -> Layout {
     draft.add_bins(sender, packings[index])
   }
 
-  prove every i in 0..truck.values.size { draft.has_placed(i) }
-  places = draft.places.map(place => place else panic("every new value is in a bin"))
-  prove every i, place in places { draft.places[i] == place }
-  Layout { frames: draft.frames, places }
+  draft.into_layout()
 }
 
 // The bins are in order of their fastest items.
 fn Sender.packing(self) -> List<Bin> {
   claim is_packing(result, @items, @gaps)
+  claim never panics except [tally]
 
   bins = improve(first_fill(@items, @gaps), least_traffic(@items, @gaps))
   bins.sorted_by(bin => bin.items.first()?.period else 0)
@@ -61,6 +61,7 @@ fn Sender.packing(self) -> List<Bin> {
 fn Draft.new(truck: Truck) -> Draft {
   proved require truck.is_consistent()
   claim identical(result.truck, truck) and result.places == places_in_service(truck.values)
+  claim never panics
 
   frames = frames_in_service(truck)
   Draft {
@@ -75,6 +76,7 @@ fn Draft.add_bins(edit self, sender: Sender, bins: [Bin]) {
   proved require is_packing(bins, sender.items, sender.gaps) and are_separate(sender.gaps)
   proved require every item in sender.items { is_new_value(item, sender.name, @truck.values) }
   proved require every gap in sender.gaps { @can_use(gap, sender.name) }
+  claim never panics except [tally]
   claim @continues(old self) and every item in sender.items { @has_placed(item.value) }
   claim every gap: Gap {
     every other: Text {
@@ -128,6 +130,16 @@ fn Draft.add_bin(edit self, sender: Text, bin: Bin, edit number: Int) {
   choose_offsets(bin, start, edit @places, proof_only(@truck.values))
 }
 
+fn Draft.into_layout(take self) -> Layout {
+  proved require every i in 0..@places.size { @has_placed(i) }
+  claim obeys_rules(old @truck, result)
+  claim never panics
+
+  places = @places.map(place => place else panic("every new value is in a bin"))
+  prove every i, place in places { @places[i] == place }
+  Layout { frames: @frames, places }
+}
+
 // A message keeps its period, unless that's too long for one of its values, which can't be moved.
 fn frames_in_service(truck: Truck) -> List<Frame> {
   proved require truck.is_consistent()
@@ -153,6 +165,8 @@ fn frames_in_service(truck: Truck) -> List<Frame> {
 }
 
 fn group_by_sender(truck: Truck, frames: [Frame]) -> List<Sender> {
+  proved require are_carried(truck.values, places_in_service(truck.values), frames)
+  claim never panics
   claim every i, sender in result {
     sender.is_part_of(truck.values, frames) and every j in 0..i { result[j].name != sender.name }
   }
@@ -234,7 +248,7 @@ fn next_name(sender: Str, edit number: Int, names_in_use: Set<Text>) -> Text {
   claim not names_in_use.has(result)
 
   loop {
-    number += 1
+    tally(edit number, 1)
     name = "{sender}.{number}"
     if not names_in_use.has(name) { return name }
   }
@@ -245,13 +259,14 @@ fn next_name(sender: Str, edit number: Int, names_in_use: Set<Text>) -> Text {
 fn choose_offsets(bin: Bin, start: Place, edit places: [Place?], values: ProofOnly<List<Value>>) {
   spec end = start.offset + bin.capacity()
   proved require bin.is_valid() and are_disjoint(values, places)
-  proved require is_clear(values, places, start.frame, start.offset, end)
+  proved require end <= 64 and is_clear(values, places, start.frame, start.offset, end)
   proved require every item in bin.items {
     item.value < values.size and values[item.value].width == item.width
   }
 
   claim are_disjoint(values, places) and only_fills(bin, start, values, old places, places)
   claim every item in bin.items { places[item.value] is not none }
+  claim never panics
 
   in_order = bin.items.sorted_by(item => (item.width % 8 != 0, -item.width, item.value))
   var used = 0

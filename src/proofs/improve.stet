@@ -13,6 +13,7 @@ spec fn is_part_merged(
   waiting: u64,
 ) -> Bool {
   0 <= at <= own.size
+    and stays_below(waiting, others.size)
     and is_fastest_first(merged)
     and (every item in merged {
       every i in at..own.size { item.period <= own[i].period }
