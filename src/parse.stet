@@ -1,6 +1,8 @@
 // Reads a truck's description, which has one statement on each line. README.md gives the format.
 must only panic explicitly
 
+part proofs/parse
+
 import ./bus { Bitrate, Bus, Identifier, Limit, Period, frame_bits }
 import ./truck {
   Frame, Offset, Place, Receiver, Truck, Value, Width, are_laid_out, field_mask, has_distinct_names,
@@ -26,34 +28,82 @@ type Draft {
   open_message: Size? = none,  // The message that a field on the next line would belong to.
   fields: List<FieldLine> = [],
 }
+  claim if @open_message is some(frame) { frame == @messages.size - 1 }
   claim has_distinct_names(@messages)
   claim every message in @messages { @message_names.has(message.name) }
   claim every name, value in @values { value.name == name and value.in_service is none }
 
 pub fn parse_truck(text: Str) -> Truck fails BadInput {
-  claim if succeeds { result.is_consistent() }
+  claim if succeeds {
+    result.is_consistent() and describes(split_lines(text), result)
+  }
+
+  parse_lines(split_lines(text))
+}
+
+// Every statement is in the truck as it's written, and the truck has nothing else.
+spec fn describes(lines: [Text], truck: Truck) -> Bool {
+  (every i, line in lines {
+    is_in_truck(words_in(line), count_statements("message", lines[..i]), truck)
+  })
+    and count_statements("value", lines) == truck.values.size
+    and count_statements("message", lines) == truck.messages.size
+    and count_statements("field", lines)
+      == truck.values.count(value => value.in_service is not none)
+    and (count_statements("identifier", lines) > 0 or truck.bus.identifier == :extended)
+}
+
+fn parse_lines(lines: [Text]) -> Truck fails BadInput {
+  claim if succeeds { result.is_consistent() and describes(lines, result) }
 
   var draft = Draft {}
-  for index, line in split_lines(text) {
+  for index, line in lines {
+    invariant every i in 0..index {
+      is_in_draft(words_in(lines[i]), count_statements("message", lines[..i]), draft)
+    }
+
+    invariant count_statements("value", lines[..index]) == draft.values.size
+    invariant count_statements("message", lines[..index]) == draft.messages.size
+    invariant count_statements("field", lines[..index]) == draft.fields.size
+    invariant count_statements("identifier", lines[..index]) == Int(draft.identifier is not none)
+
     if has_unusual_break(line) {
       fail BadInput { line: index + 1, reason: "a line has to end with LF, CR LF or CR" }
     }
 
     (statement, _) = line.cut('#')
-    if statement.is_blank() { continue }
-    draft.add_statement(statement.words().list(), index + 1) catch e {
+    words = statement.words().list()
+    prove words == words_in(line)
+    if words.is_empty() { continue }
+    spec before = draft
+    draft.add_statement(words, index + 1) catch e {
       fail BadInput { line: index + 1, reason: e.reason }
+    }
+
+    prove every i in 0..index {
+      is_in_draft(words_in(lines[i]), count_statements("message", lines[..i]), draft)
+    } by {
+      stays_in_draft(words_in(lines[i]), count_statements("message", lines[..i]), before, draft)
     }
   }
 
   bitrate = draft.bitrate else fail BadInput { line: none, reason: "no bitrate is given" }
   limit = draft.limit else fail BadInput { line: none, reason: "no limit is given" }
 
-  Truck {
+  spec complete = draft
+  parsed = Truck {
     bus: Bus { bitrate, identifier: draft.identifier else :extended, limit },
     values: with_fields(draft.values, draft.fields, draft.messages),
     messages: draft.messages,
   }
+
+  prove every i, line in lines {
+    is_in_truck(words_in(line), count_statements("message", lines[..i]), parsed)
+  } by {
+    reaches_truck(words_in(line), count_statements("message", lines[..i]), complete, parsed)
+  }
+
+  parsed
 }
 
 fn split_lines(text: Str) -> List<Text> {
@@ -69,6 +119,18 @@ fn has_unusual_break(line: Str) -> Bool {
 }
 
 fn Draft.add_statement(edit self, words: [Str], line: Int) {
+  claim if succeeds {
+    @continues(old self) and is_in_draft(words, old @messages.size, self)
+  }
+
+  claim if succeeds {
+    @values.size == old @values.size + Int(is_a("value", words))
+      and @messages.size == old @messages.size + Int(is_a("message", words))
+      and @fields.size == old @fields.size + Int(is_a("field", words))
+      and Int(@identifier is not none)
+        == Int(old @identifier is not none) + Int(is_a("identifier", words))
+  }
+
   open_message = @open_message.take()
   match words {
     ["bitrate", number] => set_once(edit @bitrate, parse_bitrate(number), "bitrate")
@@ -87,12 +149,13 @@ fn Draft.add_statement(edit self, words: [Str], line: Int) {
     ["message", name, sender, period] => {
       if @message_names.has(name) { fail Mistake { reason: "message {name} is listed twice" } }
       @message_names.add(name)
-      @open_message = @messages.size
       @messages.push(Frame {
         name: parse_name(name),
         sender: parse_name(sender),
         period: parse_period(period),
       })
+
+      @open_message = @messages.size - 1
     }
     ["field", value, offset] => {
       frame = open_message else fail Mistake { reason: "a field has to follow its message" }
@@ -126,11 +189,14 @@ fn with_fields(
   fields: [FieldLine],
   messages: [Frame],
 ) -> List<Value> {
-  proved require every _, value in values { value.in_service is none }
+  proved require every name, value in values { value.name == name and value.in_service is none }
   claim if succeeds { are_laid_out(result, messages) }
+  claim if succeeds { has_fields(result, listed(old values), fields) }
 
   var taken = List.filled(messages.size, u64(0))
-  for field in fields {
+  for at, field in fields {
+    invariant every name, value in values { value.name == name }
+    invariant has_fields(listed(values), listed(old values), fields[..at])
     invariant are_laid_out(listed(values), messages)
       and marks_fields(taken, listed(values), values.size)
 
@@ -140,10 +206,6 @@ fn with_fields(
   }
 
   values.values()
-}
-
-spec fn listed(values: Map<Text, Value>) -> [Value] {
-  values.entry_list().map(entry => entry.value)
 }
 
 // No plan could mend a layout that's already wrong, so it's refused here, where its line is known.
@@ -158,6 +220,15 @@ fn put_in_service(
     and marks_fields(taken, listed(values), values.size)
   claim if succeeds {
     are_laid_out(listed(values), messages) and marks_fields(taken, listed(values), values.size)
+  }
+
+  claim if succeeds {
+    values.size == old values.size and any i, entry in (old values).entry_list() {
+      entry.key == field.value
+        and entry.value.in_service is none
+        and listed(values)
+          == listed(old values).with_item_at(i, Value { ..entry.value, in_service: field.place })
+    }
   }
 
   name = field.value
@@ -194,8 +265,12 @@ fn parse_name(word: Str) -> Text {
 }
 
 fn parse_receivers(words: [Str]) -> List<Receiver> {
+  claim if succeeds { gives_receivers(words, result) }
+
   var receivers = List<Receiver>(), seen = Set<Text>()
-  for word in words {
+  for at, word in words {
+    invariant gives_receivers(words[..at], receivers)
+
     // If a line break is lost, a whole value or message could otherwise pass for more receivers.
     if micros_in(word) is not none { fail unexpected(word, "a receiver or a new line") }
     name = parse_name(word.trim_prefix("+"))
@@ -212,6 +287,8 @@ fn parse_bitrate(word: Str) -> Bitrate {
 }
 
 fn parse_identifier(word: Str) -> Identifier {
+  claim if succeeds { spells(word, result.bits) }
+
   Identifier.all.first_where(kind => word == "{kind.bits}") else fail unexpected(word, "11 or 29")
 }
 
@@ -236,7 +313,7 @@ fn parse_period(word: Str) -> Period {
 fn micros_in(word: Str) -> Int? { quantity(word, "ms", 3) else quantity(word, "s", 6) }
 
 fn number_in(word: Str, low: Int, high: Int) -> Int? {
-  claim if result is some(number) { low <= number <= high }
+  claim if result is some(number) { low <= number <= high and spells(word, number) }
 
   number = try Int.of(try word.to_u64())
   if low <= number <= high { number } else { none }
@@ -244,6 +321,8 @@ fn number_in(word: Str, low: Int, high: Int) -> Int? {
 
 // Reads a decimal that ends with a unit, and moves its point right. With 3 places, 1.5ms is 1500.
 fn quantity(word: Str, unit: Str, places: u8) -> Int? {
+  claim if result is some(number) { spells_quantity(word, unit, places, number) }
+
   (whole, after_point) = (try word.strip_suffix(unit)).cut('.')
   fraction = after_point else "0"
   if whole.is_empty() or not (1 <= fraction.size <= places) { return none }
