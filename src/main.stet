@@ -38,6 +38,9 @@ fn make_plan(text: Str) -> Plan {
 // Returns the exit code.
 fn present(plan: Plan) -> u8 {
   claim if succeeds and result == 0 { plan.stays_within_limit() }
+  claim if succeeds {
+    io.printed() == report(plan) and result == if plan.is_acceptable() { 0 } else { 1 }
+  }
 
   io.write_stdout(report(plan)) catch e {
     fail Failure.write_failed("the output is incomplete: {e.text()}")
@@ -51,6 +54,14 @@ fn report_error(exit_code: u8, message: Str) -> u8 {
 }
 
 fn main() -> u8 {
+  // The only plan that's presented is the one for the text that was read.
+  claim before present(plan) {
+    any read_text(_) returned text { plan.truck == parse_truck(text) }
+  }
+
+  // Once it has tried to read a truck, only `present` can make it a success.
+  claim if result == 0 { read_text never called or present returned 0 }
+
   options = cli.read<Options>("framepack") catch e { return cli.report(e) }
   present(make_plan(read_text(options.file))) catch failure {
     return match failure {

@@ -54,6 +54,7 @@ test "a value has to be sent, often enough, by its own sender" {
 }
 
 test "what's in service stays as it is" {
+  expect not passes_after((edit layout) => layout.frames.truncate(1))
   expect not passes_after((edit layout) => { layout.places[0].offset = 16 })
   expect not passes_after((edit layout) => { layout.frames[0].name = "EEC2" })
   expect not passes_after((edit layout) => { layout.frames[1].period = 2_000_000 })

@@ -7,6 +7,7 @@ import ./updates { receivers_to_update, senders_to_update }
 
 pub fn report(plan: Plan) -> Text {
   claim if result.starts_with("ACCEPTABLE") { plan.stays_within_limit() }
+  claim result.starts_with(if plan.is_acceptable() { "ACCEPTABLE" } else { "REJECTED" })
 
   "{verdict(plan)}\n\n{software(plan)}{layouts(plan)}"
 }
