@@ -14,6 +14,11 @@ test "loads, worked by hand" {
 
 test "the rarest frame still counts" { expect j1939.load([10_000, Int.max_value()]) == 641 }
 
+// These are 1,000 frames a second, which is exactly 64%.
+test "a period that doesn't divide a week errs on the high side" {
+  expect j1939.load(List.filled(11, Period(11_000))) == 6401
+}
+
 test "the load may be far above the whole cable" {
   expect Bus { ..j1939, bitrate: 1 }.load([1]) == 1_600_000_000_000
 }

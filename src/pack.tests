@@ -49,6 +49,26 @@ test "values of whole bytes start on byte boundaries" {
     == ["M 1000ms 0", "M 1000ms 48"]
 }
 
+test "whole bytes are only off a boundary if both ends of their gap are" (sample: Sample) {
+  truck = parse_truck(sample.text())
+  for index, place in pack(truck).places {
+    value = truck.values[index]
+    if value.in_service is not none or value.width % 8 != 0 { continue }
+    var start = 0, end = 64
+    for other in truck.values {
+      fixed = other.in_service else continue
+      if fixed.frame != place.frame { continue }
+      if fixed.offset < place.offset {
+        start = max(start, fixed.offset + other.width)
+      } else {
+        end = min(end, fixed.offset)
+      }
+    }
+
+    expect place.offset % 8 == 0 or (start % 8 != 0 and end % 8 != 0)
+  }
+}
+
 test "a new frame doesn't take the name of a message in service" {
   expect packed("message engine.1 engine 1s\nvalue a engine 8 10ms") == ["engine.2 10ms 0"]
 }
