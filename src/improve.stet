@@ -24,8 +24,6 @@ pub fn improve(take bins: List<Bin>, goal: Int) -> List<Bin> {
   claim is_repacking(result, old bins)
 
   for seed, heat in heats {
-    invariant is_repacking(bins, old bins)
-
     if total_traffic(bins) <= goal { break }
     bins = anneal(bins, goal, heat, seed)
   }
@@ -137,8 +135,6 @@ fn Search.new(start: [Bin], seed: Int) -> Search {
   claim is_repacking(bins_of(result.slots), start)
 
   var bins = start.filter(bin => bin.gap is not none or not bin.items.is_empty())
-  prove every item: Item { times_packed(bins, item) == times_packed(start, item) }
-  prove every gap: Gap { times_used(bins, gap) == times_used(start, gap) }
   spec kept = bins
   bins.grow_by(spare_frames, Bin { gap: none })
   proof empty_frames_change_nothing(bins, kept)
@@ -148,8 +144,6 @@ fn Search.new(start: [Bin], seed: Int) -> Search {
     spare: bin.capacity() - bin.items.sum(item => Int(item.width)),
     strain: strain(bin),
   })
-
-  prove bins_of(slots) == bins
 
   Search {
     slots,
@@ -248,17 +242,17 @@ fn propose_trade(slots: [Slot], pair: [Int; 2], edit rng: random.Rng) -> Trade? 
 
   var owes_swap = not slots[pair[1]].bin.items.is_empty() and rng.below(2) == 0, side = 0
   proof picks_nothing(slots[pair[0]].bin.items, 0)
-  proof picks_nothing(slots[pair[1]].bin.items, 0)
   loop {
     invariant 0 <= side <= 1
     invariant trade.suits(0, slots[pair[0]], slots[pair[1]])
     invariant trade.suits(1, slots[pair[1]], slots[pair[0]])
+
+    // The bin whose turn it is still has an item to give.
     invariant trade.leaving[side].count_ones() < slots[pair[side]].bin.items.size
     invariant trade.leaving[1 - side].count_ones() <= slots[pair[1 - side]].bin.items.size
 
     items = slots[pair[side]].bin.items
     prove items.size <= total_width(items) <= 64
-    prove every s in 0..2 { -64 <= trade.spare[s] <= 128 }
     at = pick_staying(items.size, trade.leaving[side], edit rng)
     item = items[at]
     if slots[pair[1 - side]].bin.gap is some(gap) and gap.period > item.period { return none }
@@ -283,10 +277,7 @@ fn pick_staying(count: Int, leaving: u64, edit rng: random.Rng) -> Int {
   claim 0 <= result < count and not has_bit(leaving, result)
 
   staying = ~leaving & (u64.max_value() >> (64 - count))
-  prove staying != 0 by { cases count }
-  prove every bit in 0..64 {
-    has_bit(staying, bit) == (bit < count and not has_bit(leaving, bit))
-  } by bits
+  prove staying != 0
 
   from = rng.below(count)
   proof finds_a_set_bit(staying, from)

@@ -34,7 +34,6 @@ pub fn pack(truck: Truck) -> Layout {
   senders = group_by_sender(truck, draft.frames)
   packings = parallel.map(senders, sender => sender.packing())
   for index, sender in senders {
-    invariant identical(draft.truck, truck)
     invariant every k in 0..index {
       every item in senders[k].items { draft.has_placed(item.value) }
     }
@@ -88,19 +87,12 @@ fn Draft.add_bins(edit self, sender: Sender, bins: [Bin]) {
   proof packing_has_the_gaps(bins, sender.items, sender.gaps)
   var number = 0
   for at, bin in bins {
-    invariant @continues(old self)
     invariant every k in 0..at {
       every item in bins[k].items { @has_placed(item.value) }
     }
 
     invariant every k in at..bins.size {
       if bins[k].gap is some(gap) { @can_use(gap, sender.name) }
-    }
-
-    invariant every gap: Gap {
-      every other: Text {
-        if other != sender.name and (old self).can_use(gap, other) { @can_use(gap, other) }
-      }
     }
 
     @add_bin(sender.name, bin, edit number)
@@ -126,7 +118,6 @@ fn Draft.add_bin(edit self, sender: Text, bin: Bin, edit number: Int) {
     @frames.push(Frame { name, sender, period: fastest.period })
   }
 
-  prove every item in bin.items { @frames[start.frame].period <= item.period }
   choose_offsets(bin, start, edit @places, proof_only(@truck.values))
 }
 
@@ -136,7 +127,6 @@ fn Draft.into_layout(take self) -> Layout {
   claim never panics
 
   places = @places.map(place => place else panic("every new value is in a bin"))
-  prove every i, place in places { @places[i] == place }
   Layout { frames: @frames, places }
 }
 
@@ -148,15 +138,7 @@ fn frames_in_service(truck: Truck) -> List<Frame> {
   claim are_carried(truck.values, places_in_service(truck.values), result)
 
   var frames = truck.messages
-  for at, value in truck.values {
-    invariant frames.size == truck.messages.size and keeps_messages(truck.messages, frames)
-    invariant speeds_up_only_as_needed(truck, frames)
-    invariant every i in 0..at {
-      if truck.values[i].in_service is some(fixed) {
-        frames[fixed.frame].period <= truck.values[i].period
-      }
-    }
-
+  for value in truck.values {
     place = value.in_service else continue
     frames[place.frame].period = min(frames[place.frame].period, value.period)
   }

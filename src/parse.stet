@@ -195,10 +195,7 @@ fn with_fields(
 
   var taken = List.filled(messages.size, u64(0))
   for at, field in fields {
-    invariant every name, value in values { value.name == name }
     invariant has_fields(listed(values), listed(old values), fields[..at])
-    invariant are_laid_out(listed(values), messages)
-      and marks_fields(taken, listed(values), values.size)
 
     put_in_service(field, messages, edit values, edit taken) catch e {
       fail BadInput { line: field.line, reason: e.reason }
@@ -268,9 +265,7 @@ fn parse_receivers(words: [Str]) -> List<Receiver> {
   claim if succeeds { gives_receivers(words, result) }
 
   var receivers = List<Receiver>(), seen = Set<Text>()
-  for at, word in words {
-    invariant gives_receivers(words[..at], receivers)
-
+  for word in words {
     // If a line break is lost, a whole value or message could otherwise pass for more receivers.
     if micros_in(word) is not none { fail unexpected(word, "a receiver or a new line") }
     name = parse_name(word.trim_prefix("+"))

@@ -18,6 +18,7 @@ pub fn receivers_to_update(values: [Value]) -> Map<Text, List<Text>> {
 
   var updates = Map<Text, List<Text>>()
   for at, value in values {
+    // The lists are right for the values so far, and the inner loop adds just this one.
     invariant every name: Text {
       every wanted: Text {
         is_listed(updates, name, wanted) == has_to_learn(values[..at], name, wanted)

@@ -114,19 +114,6 @@ proof fn packing_has_the_items(bins: [Bin], items: [Item], gaps: [Gap]) {
   claim every item in items {
     any bin in bins { bin.items.has(item) }
   }
-
-  prove every item: Item {
-    items.has(item) == any bin in bins { bin.items.has(item) }
-  } by {
-    counts_items(bins, item)
-  }
-}
-
-proof fn counts_items(bins: [Bin], item: Item) {
-  claim times_packed(bins, item) >= 0
-  claim (times_packed(bins, item) > 0) == any bin in bins { bin.items.has(item) }
-
-  if bins.size > 0 { counts_items(bins[..bins.size - 1], item) }
 }
 
 proof fn packing_has_the_gaps(bins: [Bin], items: [Item], gaps: [Gap]) {
@@ -139,34 +126,11 @@ proof fn packing_has_the_gaps(bins: [Bin], items: [Item], gaps: [Gap]) {
     every j in 0..i { are_apart(bins[j].gap, bins[i].gap) }
   }
 
-  prove every bin in bins {
-    if bin.gap is some(gap) { times_used(bins, gap) > 0 and gaps.has(gap) }
-  }
-
   prove every i in 0..bins.size {
     if bins[i].gap is some(gap) {
       every j in 0..i { bins[j].gap != gap }
     }
-  } by {
-    if bins[i].gap is some(own) {
-      separate_gaps_differ(gaps, own)
-      is_used_once(bins, own, i)
-    }
   }
-}
-
-proof fn separate_gaps_differ(gaps: [Gap], gap: Gap) {
-  require are_separate(gaps)
-  claim gaps.count_of(gap) <= 1
-
-  if gaps.size > 0 { separate_gaps_differ(gaps[..gaps.size - 1], gap) }
-}
-
-proof fn is_used_once(bins: [Bin], gap: Gap, at: Int) {
-  require times_used(bins, gap) <= 1, 0 <= at < bins.size, bins[at].gap == gap
-  claim every j in 0..at { bins[j].gap != gap }
-
-  prove times_used(bins[..at], gap) == 0
 }
 
 proof fn lowest_run(spare: u64, taken: u64, offset: Int, width: Int) {
