@@ -70,19 +70,26 @@ The load counts each frame at its longest on the wire, which is 160 bits, or 135
 The search is a heuristic, so a better plan may exist, even when this one is rejected. The same input always gets the same plan. The search takes about a millisecond for each new value, and senders are planned in parallel: 6,000 values from 12 senders take about a second on four cores.
 
 ## What's proved, and what isn't
-**Proved,** for the truck as it was read:
-- The report begins with `ACCEPTABLE`, and a plan gets exit code 0, only if its frames are within the load limit. A plan that's within the limit is never judged to be over it, provided that its periods divide a week, as the usual ones do.
-- A receiver is put on the list for new software exactly when it receives a new value, or is marked with `+`.
+**Proved:**
+- **No statement is lost in reading.** If the input is accepted, each setting, value, receiver, message and field on its lines is in the truck as it's written, and the truck has no others. No line, and so no comment, runs past an LF or a CR.
+- **The packer's layout obeys the rules,** for every truck that's accepted:
+  - Each value has one place, in a frame of its own sender that's sent at least as often as the value requires.
+  - Each value in service has the same message and offset.
+  - Each message in service has the same name and sender, and isn't slowed. It's only sped up as far as a value that's in service in it requires.
+  - No two fields share a bit, none runs past the end of its frame, and no two frames share a name.
+- **A plan that's over the limit is never presented as acceptable.** The report begins with `ACCEPTABLE`, and a run that reads a truck exits with 0, only if the plan for that truck is within the load limit. Exit code 0 also means that the whole report was written. A plan that's within the limit is never rejected, provided that its periods divide a week, as the usual ones do.
+- **The lists for new software are exact.** A receiver is listed with just those of its values that are new, or for which it's marked with `+`, and isn't listed if there are none. A sender is listed exactly when it has a new value, or a message that's sped up.
+- **No step of the packer panics,** unless a count overflows 64 bits. We reckon that takes some 15 million values from one sender.
 
-**Checked on every run.** The packer isn't proved. Its layout goes through a check before it can be reported, and the command panics if it fails. The check is proved to pass exactly the layouts in which:
-- each value has one place, in a frame of its own sender that's sent at least as often as the value requires
-- each value in service has the same message and offset, and each message in service has the same name and sender, and isn't slowed
-- no two fields share a bit, and none runs past the end of its frame.
+**Also checked on every run.** Each layout goes through a check before it can be reported, and the command panics if it fails. The check is proved to pass exactly the layouts that obey the rules above, so it's a second line of defense.
 
 **Only tested:**
-- Reading the input, and a frame's size on the wire.
-- That the printed figures, layouts and lists match the checked plan. Tests read the report back, for generated trucks and for one with 6,000 values.
-- That the packer's layout always passes the check, and that a message is only sped up for a value that's in service in it.
+- That the input is read whole, and that splitting it into lines keeps all of its text.
+- That good input is accepted, and what's said about bad input. The proof of reading moves a decimal point just as the code does, so it's the tests that show that `12.5ms` is 12,500 microseconds.
+- A frame's size on the wire, which the proofs about load take as given.
+- That the printed figures, layouts and lists match the plan. Tests read every part of the report back, for generated trucks that vary their bitrate, identifier, limit, periods, receivers and line ends. A script checks the layouts and the total load of a truck with 6,000 values.
+- The numbering of new frames, that they're no faster than they need be, and that whole bytes start on byte boundaries.
+- That the packer ends, and that nothing panics in the few lines of `pack` that join its steps, in the check or in writing the report.
 - How low the load is. The search matches an exhaustive one on 300 small problems.
 
 NOTES.md has the open questions, and the smaller rules.
