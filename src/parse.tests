@@ -100,6 +100,13 @@ test "a statement that's run into the line above isn't taken for receivers" {
   ) == `11: expected a receiver or a new line, but found "1ms"`
 }
 
+test "nor is a setting or a field, which has no period to give it away" {
+  (statement, number) =
+    each(("identifier 11", "11"), ("bitrate 125000", "125000"), ("field oil 0", "0"))
+  expect complaint("value air brakes 8 1s dash{each("", " ")}{statement}")
+    == `11: expected a receiver or a new line, but found "` + number + `"`
+}
+
 test "periods and limits are read exactly" {
   expect parse_period("0.001ms") == 1 and parse_period("0.000001s") == 1
   expect parse_period("9223372036854.775807s") == Int.max_value()
