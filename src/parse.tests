@@ -1,4 +1,4 @@
-import ./samples { Sample, Unit }
+import ./samples { Sample, Style, Unit }
 
 const sample = """
   bitrate 250000  # J1939
@@ -105,6 +105,23 @@ test "nor is a setting or a field, which has no period to give it away" {
     each(("identifier 11", "11"), ("bitrate 125000", "125000"), ("field oil 0", "0"))
   expect complaint("value air brakes 8 1s dash{each("", " ")}{statement}")
     == `11: expected a receiver or a new line, but found "` + number + `"`
+}
+
+test "any two statements on one line are refused at that line" (generated: Sample, pick: u8) {
+  style = Style { ..generated.style, line_ends: [:lf; 3] }
+  lines = Sample { ..generated, style }.text().lines().filter(line => not line.is_empty())
+  last = Int(pick) % lines.size
+  start = lines[..last + 1].join("\n")
+  for second in lines {
+    for space in ["", " "] {
+      expect refused_line("{start}{space}{second.trim()}") == last + 1
+    }
+  }
+}
+
+fn refused_line(text: Str) -> Int? {
+  _ = parse_truck(text) catch e { return e.line }
+  none
 }
 
 test "periods and limits are read exactly" {
