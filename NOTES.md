@@ -19,7 +19,7 @@
 - Printed loads are rounded up to 0.01%, so the frames' figures may add up to a little more than the total.
 - A period that doesn't divide a week, such as 11ms, is counted as up to one frame a week too many. So a plan with such a period is rejected if it's exactly at the limit.
 - A line ends with LF, CR LF or a lone CR. A vertical tab, U+0085, U+2028 or U+2029 is refused, even in a comment, since some editors show it as a line break. So is a form feed that has text on both sides.
-- A receiver can't be named like a period, such as `10ms`. That's how a value or a message that has run into the line above is caught.
+- Two statements on one line are refused. So that this can be told, a receiver can't be named like a period, such as `10ms`, or begin with a digit if an earlier one ends with `bitrate`, `identifier`, `value`, `message` or `field`.
 - A layout in service is refused as bad input if its fields overlap, run past bit 63 or belong to another sender, or if a value is in it twice.
 - A field is one run of bits. A value is never split, and spare bits on either side of a field in service aren't joined.
 - New values of whole bytes start on byte boundaries, unless their run of spare bits has neither end on one.

@@ -264,10 +264,15 @@ fn parse_name(word: Str) -> Text {
 fn parse_receivers(words: [Str]) -> List<Receiver> {
   claim if succeeds { gives_receivers(words, result) }
 
-  var receivers = List<Receiver>(), seen = Set<Text>()
+  var receivers = List<Receiver>(), seen = Set<Text>(), follows_keyword = false
   for word in words {
-    // If a line break is lost, a whole value or message could otherwise pass for more receivers.
-    if micros_in(word) is not none { fail unexpected(word, "a receiver or a new line") }
+    // If a line break is lost, the next statement could otherwise pass for more receivers. Its
+    // period gives it away, or else a number after its keyword, which may be joined to a name.
+    if micros_in(word) is not none or (follows_keyword and word.get(0) is some('0'..='9')) {
+      fail unexpected(word, "a receiver or a new line")
+    }
+
+    if ends_with_keyword(word) { follows_keyword = true }
     name = parse_name(word.trim_prefix("+"))
     if seen.has(name) { fail Mistake { reason: "receiver {name} is listed twice" } }
     seen.add(name)
@@ -275,6 +280,11 @@ fn parse_receivers(words: [Str]) -> List<Receiver> {
   }
 
   receivers
+}
+
+// A limit needs no such test, since `%` can't be in a name.
+fn ends_with_keyword(word: Str) -> Bool {
+  ["bitrate", "identifier", "value", "message", "field"].any(keyword => word.ends_with(keyword))
 }
 
 fn parse_bitrate(word: Str) -> Bitrate {

@@ -94,10 +94,15 @@ test "a page break between lines, and any other text in a comment, is allowed" {
   expect parse_truck("\u{c}\n# 90 °C\t… Å\n\u{c}{sample}") == parse_truck(sample)
 }
 
-test "a statement that's run into the line above isn't taken for receivers" {
-  expect complaint(
-    "value air brakes 8 1s dash" + each("value fan engine 8 1ms", " message M e 1ms")
-  ) == `11: expected a receiver or a new line, but found "1ms"`
+test "a value or a message that's run into the line above isn't taken for receivers" {
+  (rest, number) = each(
+    ("value fan engine 8 1ms", "8"),
+    (" message M e 1ms", "1ms"),
+    (" message M e 100us", "100us"),
+    (" valve fan engine 8 1ms", "1ms"),
+  )
+  expect complaint("value air brakes 8 1s dash{rest}")
+    == `11: expected a receiver or a new line, but found "` + number + `"`
 }
 
 test "nor is a setting or a field, which has no period to give it away" {
@@ -105,6 +110,11 @@ test "nor is a setting or a field, which has no period to give it away" {
     each(("identifier 11", "11"), ("bitrate 125000", "125000"), ("field oil 0", "0"))
   expect complaint("value air brakes 8 1s dash{each("", " ")}{statement}")
     == `11: expected a receiver or a new line, but found "` + number + `"`
+}
+
+test "a receiver may still be named by a number, or like a keyword" {
+  expect complaint("value air brakes 8 1s {each("23 4wd", "23 airfield", "field dash")}")
+    == "nothing"
 }
 
 test "any two statements on one line are refused at that line" (generated: Sample, pick: u8) {
