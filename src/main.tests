@@ -102,3 +102,18 @@ test "a plan that can't be written isn't a success" with scenarios {
     expect process.wait_for_exit(1m) == 3
   })
 }
+
+// Two new frames take 12.8%, and the messages in service add 0.32%.
+test "messages that no new value can use don't cost a frame" with scenarios {
+  with_tool(() => {
+    var truck = "bitrate 250000\nlimit 15%\n"
+    for i, width in [28, 28, 20, 20, 16, 16] { truck.add("value v{i} engine {width} 10ms\n") }
+    for i in 0..50 {
+      truck.add("value a{i} engine 16 10s\nvalue b{i} engine 16 10s\n")
+      truck.add("message M{i} engine 10s\nfield a{i} 8\nfield b{i} 32\n")
+    }
+
+    expect run_command("", input: truck).stdout.lines()[0]
+      == "ACCEPTABLE: the bus load is 13.12%, within the limit of 15.00%."
+  })
+}
