@@ -1,5 +1,5 @@
 import ./bins { Gap, first_fill, least_traffic }
-import ./exhaustive { small_problem }
+import ./exhaustive { Problem, small_problem }
 import ./samples { Pace }
 import ./truck { Place, Width }
 
@@ -70,18 +70,50 @@ test "every step leaves a valid packing, and its figures right" (
   }
 }
 
+fn draw_problem(edit rng: random.Rng) -> Problem {
+  small_problem(
+    List.filled_by(7, _ => (Width(rng.between(10, 40)), Pace.all[rng.below(4)])),
+    List.filled_by(rng.below(3), _ => (Width(rng.between(8, 48)), Pace.all[rng.below(4)])),
+  )
+}
+
 // A heuristic can't promise this, so the problems are fixed. They show if an edit weakens it.
 test "finds the best packing of 300 small problems" {
   var rng = random.new(2027), first_fill_misses = 0
   for _ in 0..300 {
-    problem = small_problem(
-      List.filled_by(7, _ => (Width(rng.between(10, 40)), Pace.all[rng.below(4)])),
-      List.filled_by(rng.below(3), _ => (Width(rng.between(8, 48)), Pace.all[rng.below(4)])),
-    )
+    problem = draw_problem(edit rng)
     best = problem.best_traffic()
     expect total_traffic(improved(problem.items, problem.gaps)) == best
     first_fill_misses += Int(total_traffic(first_fill(problem.items, problem.gaps)) > best)
   }
 
   expect first_fill_misses == 19  // These are the problems that need the search.
+}
+
+// An engine may have scores of messages in service. These gaps are too narrow or too slow for the
+// problem's items, so its best traffic stands. A slow flag fits in any of them, at no cost.
+test "finds the best packing of 300 small problems among 100 gaps that don't help" {
+  var rng = random.new(2028), misses = 0
+  for _ in 0..300 {
+    var problem = draw_problem(edit rng)
+    best = problem.best_traffic()
+    if rng.below(2) == 0 { problem.items.push(Item(7, 1, 1_000_000)) }
+    for frame in 2..102 {
+      (width, pace) = if rng.below(2) == 0 {
+        (rng.between(1, 9), Pace.all[rng.below(4)])
+      } else {
+        (rng.between(1, 48), Pace.slowest)
+      }
+
+      problem.gaps.push(Gap {
+        start: Place { frame, offset: 0 },
+        width,
+        period: pace.millis * 1000,
+      })
+    }
+
+    misses += Int(total_traffic(improved(problem.items, problem.gaps)) != best)
+  }
+
+  expect misses == 0
 }
