@@ -67,7 +67,7 @@ Any bit that no field covers may be given to a new value. So list counters, chec
 
 The load counts each frame at its longest on the wire, which is 160 bits, or 135 with 11-bit identifiers. It's an average over time. The command doesn't choose identifiers or priorities, or work out how long a frame may wait for the bus.
 
-The search is a heuristic, so a better plan may exist, even when this one is rejected. The same input always gets the same plan. The search takes about a millisecond for each new value, and senders are planned in parallel: 6,000 values from 12 senders take about a second on four cores.
+The search is a heuristic, so a better plan may exist, even when this one is rejected. The same input always gets the same plan. The search takes up to about two milliseconds for each new value, and senders are planned in parallel: 6,000 values from 12 senders take about two seconds on four cores.
 
 ## What's proved, and what isn't
 **Proved:**
@@ -90,6 +90,6 @@ The search is a heuristic, so a better plan may exist, even when this one is rej
 - That the printed figures, layouts and lists match the plan. Tests read every part of the report back, for generated trucks that vary their bitrate, identifier, limit, periods, receivers and line ends. A script checks the layouts and the total load of a truck with 6,000 values.
 - The numbering of new frames, that they're no faster than they need be, and that whole bytes start on byte boundaries.
 - That the packer ends, and that nothing panics in the few lines of `pack` that join its steps, in the check or in writing the report.
-- How low the load is. The search matches an exhaustive one on 300 small problems.
+- How low the load is. The search matches an exhaustive one on 600 small problems, half of them among 100 gaps that are no help.
 
 NOTES.md has the open questions, and the smaller rules.

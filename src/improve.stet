@@ -95,11 +95,18 @@ spec fn Slot.is_valid(self) -> Bool {
 
 type Search {
   slots: List<Slot>,
+  in_play: Set<Size>,  // All the slots but the empty gaps.
   traffic: Int,
   rng: random.Rng,
   drafts: [Bin; 2],  // The two bins as a trade would leave them. Reusing these saves allocations.
 }
   claim @slots.size > 0 and every slot in @slots { slot.is_valid() }
+  claim every at: Size {
+    @in_play.has(at) == (at < @slots.size and is_in_play(@slots[at].bin))
+  }
+  claim @slots[@slots.size - 1].bin.gap is none  // So there's always a slot in play.
+
+fn is_in_play(bin: Bin) -> Bool { bin.gap is none or not bin.items.is_empty() }
 
 // What each of two bins gives the other. A bin has at most 64 items, so `leaving` has a bit for
 // each. `spare` is the room that the bins are left with, and `sends` is the fastest moved item's.
@@ -145,8 +152,14 @@ fn Search.new(start: [Bin], seed: Int) -> Search {
     strain: strain(bin),
   })
 
+  var in_play = Set<Size>()
+  for at, bin in bins {
+    if is_in_play(bin) { in_play.add(at) }
+  }
+
   Search {
     slots,
+    in_play,
     traffic: total_traffic(bins),
     rng: random.new(seed),
     drafts: [Bin { gap: none }, Bin { gap: none }],
@@ -158,7 +171,7 @@ fn Search.step(edit self, heat: F64) {
   claim is_repacking(bins_of(@slots), bins_of(old @slots))
   claim never panics except [tally]
 
-  pair = [@rng.below(@slots.size), @rng.below(@slots.size)]
+  pair = @choose_pair()
   if pair[0] == pair[1] { return }
   trade = propose_trade(@slots, pair, edit @rng) else return
 
@@ -200,10 +213,20 @@ fn Search.step(edit self, heat: F64) {
   for side in 0..2 {
     edit slot = @slots[pair[side]]
     tally(edit @traffic, @drafts[side].traffic() - slot.bin.traffic())
+    if not is_in_play(slot.bin) { @in_play.add(pair[side]) }
+    if not is_in_play(@drafts[side]) { @in_play.swap_remove(pair[side]) }
     swap(edit slot.bin, edit @drafts[side])
     slot.spare = trade.spare[side]
     slot.strain = strains[side]
   }
+}
+
+// A sender may have far more empty gaps than bins in play, and most are no use. So the first slot
+// is always in play, and the second is at least half the time.
+fn Search.choose_pair(edit self) -> [Int; 2] {
+  first = @in_play.key_at(@rng.below(@in_play.size))
+  if @in_play.size < @slots.size and @rng.below(2) == 1 { return [first, @rng.below(@slots.size)] }
+  [first, @in_play.key_at(@rng.below(@in_play.size))]
 }
 
 spec fn is_traded(bin: Bin, own: Bin, leaving: u64, other: Bin, arriving: u64) -> Bool {
