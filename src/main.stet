@@ -19,6 +19,11 @@ Options is cli.Cli { file as "FILE" }
 type Failure = bad_input(Text) | write_failed(Text)
 
 fn read_text(file: cli.File?) -> Text {
+  // The text is all that was read, so no statement is cut off.
+  claim if succeeds {
+    any io.Reader.read_all(_, _) returned bytes { result == bytes }
+  }
+
   bytes = io.reader_or_stdin(file?.path()).read_all() catch e { fail Failure.bad_input("{e}") }
   bytes.into_text() else fail Failure.bad_input("the input isn't UTF-8")
 }
@@ -61,6 +66,12 @@ fn main() -> u8 {
 
   // Once it has tried to read a truck, only `present` can make it a success.
   claim if result == 0 { read_text never called or present returned 0 }
+
+  // A plan that's made is presented. Its verdict is the exit code, and nothing else is printed.
+  claim after make_plan(_) returned _ { present called }
+  claim every present(_) returned code { result == code }
+  claim present.calls.size <= 1
+  claim never uses Stdout except [present, cli.read, cli.report]
 
   options = cli.read<Options>("framepack") catch e { return cli.report(e) }
   present(make_plan(read_text(options.file))) catch failure {
