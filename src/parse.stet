@@ -107,9 +107,11 @@ fn parse_lines(lines: [Text]) -> Truck fails BadInput {
 }
 
 fn split_lines(text: Str) -> List<Text> {
-  // A comment can't swallow the statement on the next line.
+  // No text is lost but a byte-order mark, and a comment can't swallow the next line's statement.
+  claim result == lines_in(if text.starts_with("\u{feff}") { text.bytes[3..] } else { text })
   claim every line in result { not line.has('\n') and not line.has('\r') }
 
+  proof splits_at_every_break(text)
   text.replace("\r\n", "\n").replace("\r", "\n").lines().map(line => copy line)
 }
 

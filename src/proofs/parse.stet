@@ -1,6 +1,16 @@
 // What each statement means, for the proof that none is lost in reading.
 part of parse
 
+// A line ends with the first LF, CR LF or lone CR, and the last line needs none.
+spec fn lines_in(text: [u8]) -> List<List<u8>> {
+  decreases text.size
+
+  if text.size == 0 { return [] }
+  end = min(text.find_or_end('\n'), text.find_or_end('\r'))
+  if end == text.size { return [text] }
+  [text[..end]] + lines_in(text[end + if text[end..].starts_with("\r\n") { 2 } else { 1 }..])
+}
+
 spec fn words_in(line: [u8]) -> List<List<u8>> { line.cut('#').0.word_list() }
 
 spec fn is_a(keyword: [u8], words: [List<u8>]) -> Bool { words.size > 0 and words[0] == keyword }
@@ -131,4 +141,82 @@ proof fn reaches_truck(words: [List<u8>], earlier: Int, draft: Draft, truck: Tru
   require draft.identifier is none or draft.identifier == truck.bus.identifier
   require has_fields(truck.values, listed(draft.values), draft.fields)
   claim is_in_truck(words, earlier, truck)
+}
+
+// The rest shows that `split_lines`, which first turns each line break into LF, gives `lines_in`.
+spec fn with_only_lf(text: [u8]) -> [u8] { text.replace("\r\n", "\n").replace("\r", "\n") }
+
+proof fn replace_skips(start: [u8], rest: [u8], part: [u8], by: [u8]) {
+  require part.size > 0
+  require every i in 0..start.size { not appears_at(start + rest, part, i) }
+  claim (start + rest).replace(part, by) == start + rest.replace(part, by)
+
+  prove every i in 0..rest.size + 1 {
+    appears_at(rest, part, i) == appears_at(start + rest, part, start.size + i)
+  }
+
+  if rest.find_bytes(part) is some(at) {
+    prove (start + rest).find_bytes(part) == start.size + at
+  } else {
+    prove (start + rest).find_bytes(part) is none
+  }
+}
+
+proof fn replace_first(rest: [u8], part: [u8], by: [u8]) {
+  require part.size > 0
+  claim (part + rest).replace(part, by) == by + rest.replace(part, by)
+
+  prove appears_at(part + rest, part, 0)
+  prove (part + rest).find_bytes(part) == 0
+}
+
+proof fn keeps_start(start: [u8], rest: [u8]) {
+  require not start.has('\r')
+  claim with_only_lf(start + rest) == start + with_only_lf(rest)
+
+  replace_skips(start, rest, "\r\n", "\n")
+  replace_skips(start, rest.replace("\r\n", "\n"), "\r", "\n")
+}
+
+proof fn break_becomes_lf(mark: [u8], rest: [u8]) {
+  require mark == "\n" or mark == "\r\n" or (mark == "\r" and not rest.starts_with("\n"))
+  claim with_only_lf(mark + rest) == "\n" + with_only_lf(rest)
+
+  spec partly = rest.replace("\r\n", "\n")
+  if mark == "\n" {
+    keeps_start(mark, rest)
+  } else if mark == "\r\n" {
+    replace_first(rest, mark, "\n")
+    replace_skips("\n", partly, "\r", "\n")
+  } else {
+    replace_skips(mark, rest, "\r\n", "\n")
+    replace_first(partly, mark, "\n")
+  }
+}
+
+proof fn first_line(line: [u8], rest: [u8]) {
+  require not line.has('\r'), not line.has('\n')
+  claim (line + "\n" + rest).line_list() == [line] + rest.line_list()
+
+  prove (line + "\n" + rest)[line.size] == '\n'
+  prove (line + "\n" + rest).find_or_end('\n') == line.size
+}
+
+proof fn splits_at_every_break(text: [u8]) {
+  decreases text.size
+  claim with_only_lf(text).line_list() == lines_in(text)
+
+  spec end = min(text.find_or_end('\n'), text.find_or_end('\r'))
+  keeps_start(text[..end], text[end..])
+  prove text == text[..end] + text[end..]
+  if end < text.size {
+    spec next = end + if text[end..].starts_with("\r\n") { 2 } else { 1 }
+    prove text[end..] == text[end..next] + text[next..]
+    break_becomes_lf(text[end..next], text[next..])
+    prove with_only_lf(text) == text[..end] + "\n" + with_only_lf(text[next..])
+    first_line(text[..end], with_only_lf(text[next..]))
+    splits_at_every_break(text[next..])
+  } else {
+    prove with_only_lf(text) == text
+  }
 }
