@@ -25,7 +25,8 @@ type Draft { frames: List<Frame>, names: Set<Text>, places: List<Place?>, truck:
   claim are_disjoint(@truck.values, @places)
   claim are_carried(@truck.values, @places, @frames)
 
-// `never panics` can't make an exception inside a parallel loop, so each step claims it instead.
+// `never panics` and `terminates` can't allow for `tally` inside a parallel loop, so each step
+// claims them instead.
 pub fn pack(truck: Truck) -> Layout {
   proved require truck.is_consistent()
   claim obeys_rules(truck, result)
@@ -52,6 +53,7 @@ pub fn pack(truck: Truck) -> Layout {
 fn Sender.packing(self) -> List<Bin> {
   claim is_packing(result, @items, @gaps)
   claim never panics except [tally]
+  claim terminates
 
   bins = improve(first_fill(@items, @gaps), least_traffic(@items, @gaps))
   bins.sorted_by(bin => bin.items.first()?.period else 0)
@@ -61,6 +63,7 @@ fn Draft.new(truck: Truck) -> Draft {
   proved require truck.is_consistent()
   claim identical(result.truck, truck) and result.places == places_in_service(truck.values)
   claim never panics
+  claim terminates
 
   frames = frames_in_service(truck)
   Draft {
@@ -76,6 +79,7 @@ fn Draft.add_bins(edit self, sender: Sender, bins: [Bin]) {
   proved require every item in sender.items { is_new_value(item, sender.name, @truck.values) }
   proved require every gap in sender.gaps { @can_use(gap, sender.name) }
   claim never panics except [tally]
+  claim terminates
   claim @continues(old self) and every item in sender.items { @has_placed(item.value) }
   claim every gap: Gap {
     every other: Text {
@@ -125,6 +129,7 @@ fn Draft.into_layout(take self) -> Layout {
   proved require every i in 0..@places.size { @has_placed(i) }
   claim obeys_rules(old @truck, result)
   claim never panics
+  claim terminates
 
   places = @places.map(place => place else panic("every new value is in a bin"))
   Layout { frames: @frames, places }
@@ -149,6 +154,7 @@ fn frames_in_service(truck: Truck) -> List<Frame> {
 fn group_by_sender(truck: Truck, frames: [Frame]) -> List<Sender> {
   proved require are_carried(truck.values, places_in_service(truck.values), frames)
   claim never panics
+  claim terminates
   claim every i, sender in result {
     sender.is_part_of(truck.values, frames) and every j in 0..i { result[j].name != sender.name }
   }
@@ -208,6 +214,7 @@ fn find_gaps(frame: Size, period: Period, taken: u64) -> List<Gap> {
 
   var gaps = List<Gap>(), spare = ~taken
   while spare != 0 {
+    decreases 64 - spare.trailing_zeros()
     invariant spare & taken == 0 and are_separate(gaps)
     invariant every gap in gaps {
       gap.start.frame == frame
@@ -230,6 +237,8 @@ fn next_name(sender: Str, edit number: Int, names_in_use: Set<Text>) -> Text {
   claim not names_in_use.has(result)
 
   loop {
+    decreases Int.max_value() - number
+
     tally(edit number, 1)
     name = "{sender}.{number}"
     if not names_in_use.has(name) { return name }
