@@ -41,12 +41,14 @@ pub fn parse_truck(text: Str) -> Truck fails BadInput {
   parse_lines(split_lines(text))
 }
 
-// Every statement is in the truck as it's written, and the truck has nothing else.
+// Every statement is in the truck as it's written, and the truck has nothing else. The report
+// knows a value by its name, so no two share one.
 spec fn describes(lines: [Text], truck: Truck) -> Bool {
   (every i, line in lines {
     is_in_truck(words_in(line), count_statements("message", lines[..i]), truck)
   })
     and count_statements("value", lines) == truck.values.size
+    and truck.values.all_distinct(value => value.name)
     and count_statements("message", lines) == truck.messages.size
     and count_statements("field", lines)
       == truck.values.count(value => value.in_service is not none)
