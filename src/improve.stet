@@ -267,7 +267,6 @@ fn propose_trade(slots: [Slot], pair: [Int; 2], edit rng: random.Rng) -> Trade? 
   proof picks_nothing(slots[pair[0]].bin.items, 0)
   loop {
     decreases 128 - trade.leaving[0].count_ones() - trade.leaving[1].count_ones()
-    invariant 0 <= side <= 1
     invariant trade.suits(0, slots[pair[0]], slots[pair[1]])
     invariant trade.suits(1, slots[pair[1]], slots[pair[0]])
 

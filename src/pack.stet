@@ -95,6 +95,7 @@ fn Draft.add_bins(edit self, sender: Sender, bins: [Bin]) {
       every item in bins[k].items { @has_placed(item.value) }
     }
 
+    // Filling one bin leaves the later bins' gaps free.
     invariant every k in at..bins.size {
       if bins[k].gap is some(gap) { @can_use(gap, sender.name) }
     }

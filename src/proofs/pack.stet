@@ -126,6 +126,7 @@ proof fn packing_has_the_gaps(bins: [Bin], items: [Item], gaps: [Gap]) {
     every j in 0..i { are_apart(bins[j].gap, bins[i].gap) }
   }
 
+  // The gaps are separate, so it's enough that no two bins have the same one.
   prove every i in 0..bins.size {
     if bins[i].gap is some(gap) {
       every j in 0..i { bins[j].gap != gap }

@@ -154,20 +154,11 @@ proof fn replace_skips(start: [u8], rest: [u8], part: [u8], by: [u8]) {
   prove every i in 0..rest.size + 1 {
     appears_at(rest, part, i) == appears_at(start + rest, part, start.size + i)
   }
-
-  if rest.find_bytes(part) is some(at) {
-    prove (start + rest).find_bytes(part) == start.size + at
-  } else {
-    prove (start + rest).find_bytes(part) is none
-  }
 }
 
 proof fn replace_first(rest: [u8], part: [u8], by: [u8]) {
   require part.size > 0
   claim (part + rest).replace(part, by) == by + rest.replace(part, by)
-
-  prove appears_at(part + rest, part, 0)
-  prove (part + rest).find_bytes(part) == 0
 }
 
 proof fn keeps_start(start: [u8], rest: [u8]) {
@@ -175,7 +166,6 @@ proof fn keeps_start(start: [u8], rest: [u8]) {
   claim with_only_lf(start + rest) == start + with_only_lf(rest)
 
   replace_skips(start, rest, "\r\n", "\n")
-  replace_skips(start, rest.replace("\r\n", "\n"), "\r", "\n")
 }
 
 proof fn break_becomes_lf(mark: [u8], rest: [u8]) {
@@ -189,6 +179,7 @@ proof fn break_becomes_lf(mark: [u8], rest: [u8]) {
     replace_first(rest, mark, "\n")
     replace_skips("\n", partly, "\r", "\n")
   } else {
+    // A lone CR is left for the second replacement.
     replace_skips(mark, rest, "\r\n", "\n")
     replace_first(partly, mark, "\n")
   }
@@ -197,9 +188,6 @@ proof fn break_becomes_lf(mark: [u8], rest: [u8]) {
 proof fn first_line(line: [u8], rest: [u8]) {
   require not line.has('\r'), not line.has('\n')
   claim (line + "\n" + rest).line_list() == [line] + rest.line_list()
-
-  prove (line + "\n" + rest)[line.size] == '\n'
-  prove (line + "\n" + rest).find_or_end('\n') == line.size
 }
 
 proof fn splits_at_every_break(text: [u8]) {
@@ -208,15 +196,10 @@ proof fn splits_at_every_break(text: [u8]) {
 
   spec end = min(text.find_or_end('\n'), text.find_or_end('\r'))
   keeps_start(text[..end], text[end..])
-  prove text == text[..end] + text[end..]
   if end < text.size {
     spec next = end + if text[end..].starts_with("\r\n") { 2 } else { 1 }
-    prove text[end..] == text[end..next] + text[next..]
     break_becomes_lf(text[end..next], text[next..])
-    prove with_only_lf(text) == text[..end] + "\n" + with_only_lf(text[next..])
     first_line(text[..end], with_only_lf(text[next..]))
     splits_at_every_break(text[next..])
-  } else {
-    prove with_only_lf(text) == text
   }
 }
