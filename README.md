@@ -40,7 +40,7 @@ This is examples/haul.truck:
 | `message NAME SENDER PERIOD` | A message in service. Its `field` lines follow it. |
 | `field VALUE OFFSET` | A value that's in that message, starting at a bit from 0 to 63. A value that's in no message is new. |
 
-Any bit that no field covers may be given to a new value. So list counters, checksums and reserved bits as values with no receivers. Names are made of ASCII letters, digits, `_`, `-` and `.`, and `#` begins a comment.
+Any bit that no field covers may be given to a new value. So list counters, checksums and reserved bits as values with no receivers. Names are made of ASCII letters, digits, `_`, `-` and `.`, and `#` begins a comment, even in the middle of a word. If you join files, see that each ends with a line break, or a comment on its last line will hide the next file's first statement.
 
 ## Output
 
@@ -71,25 +71,25 @@ The search is a heuristic, so a better plan may exist, even when this one is rej
 
 ## What's proved, and what isn't
 **Proved:**
-- **No statement is lost in reading.** If the input is accepted, each setting, value, receiver, message and field on its lines is in the truck as it's written, and the truck has no others. No line, and so no comment, runs past an LF or a CR.
+- **No statement is lost in reading.** All the text that's read is split into lines, at each LF, CR LF and lone CR. If it's accepted, each setting, value, receiver, message and field on those lines is in the truck as it's written. The truck has no more values, messages or fields than there are lines for, and no two of its values share a name.
 - **The packer's layout obeys the rules,** for every truck that's accepted:
   - Each value has one place, in a frame of its own sender that's sent at least as often as the value requires.
   - Each value in service has the same message and offset.
   - Each message in service has the same name and sender, and isn't slowed. It's only sped up as far as a value that's in service in it requires.
   - No two fields share a bit, none runs past the end of its frame, and no two frames share a name.
-- **A plan that's over the limit is never presented as acceptable.** The report begins with `ACCEPTABLE`, and a run that reads a truck exits with 0, only if the plan for that truck is within the load limit. Exit code 0 also means that the whole report was written. A plan that's within the limit is never rejected, provided that its periods divide a week, as the usual ones do.
+- **A plan that's over the limit is never presented as acceptable.** The report begins with `ACCEPTABLE`, and a run that reads a truck exits with 0, only if the plan for that truck is within the load limit. Exit code 0 also means that the whole report was written, and only the report and `--help` go to standard output. A plan that's within the limit is never rejected, provided that its periods divide a week, as the usual ones do.
 - **The lists for new software are exact.** A receiver is listed with just those of its values that are new, or for which it's marked with `+`, and isn't listed if there are none. A sender is listed exactly when it has a new value, or a message that's sped up.
-- **No step of the packer panics,** unless a count overflows 64 bits. We reckon that takes some 15 million values from one sender.
+- **Each step of the packer ends, and none panics,** unless a count overflows 64 bits. It took 15.3 million values from one sender, each with a frame of its own every microsecond, to do that. The command then exits with 101.
 
 **Also checked on every run.** Each layout goes through a check before it can be reported, and the command panics if it fails. The check is proved to pass exactly the layouts that obey the rules above, so it's a second line of defense.
 
 **Only tested:**
-- That the input is read whole, and that splitting it into lines keeps all of its text.
-- That good input is accepted, and what's said about bad input. The proof of reading moves a decimal point just as the code does, so it's the tests that show that `12.5ms` is 12,500 microseconds.
+- That the input that's read is the file that you named, or else standard input.
+- That good input is accepted, that two statements on one line are refused, and what's said about bad input. The proof of reading moves a decimal point just as the code does, so it's the tests that show that `12.5ms` is 12,500 microseconds.
 - A frame's size on the wire, which the proofs about load take as given.
 - That the printed figures, layouts and lists match the plan. Tests read every part of the report back, for generated trucks that vary their bitrate, identifier, limit, periods, receivers and line ends. A script checks the layouts and the total load of a truck with 6,000 values.
 - The numbering of new frames, that they're no faster than they need be, and that whole bytes start on byte boundaries.
-- That the packer ends, and that nothing panics in the few lines of `pack` that join its steps, in the check or in writing the report.
+- That nothing hangs or panics in the few lines of `pack` that join its steps, in the check or in writing the report.
 - How low the load is. The search matches an exhaustive one on 600 small problems, half of them among 100 gaps that are no help.
 
 NOTES.md has the open questions, and the smaller rules.
