@@ -2,10 +2,6 @@
 
 ## Open questions
 - **Which bus is it?** The spec doesn't say. We assume classic CAN, as haul trucks use for J1939, and that every frame has 64 bits of data, including those in service. A shorter message in service is counted as a full one, and a new value may be put past its end, which would lengthen it. Listing the missing bits as a value prevents that, or a message could be given a length. A bitrate above classic CAN's 1,000,000 is accepted, so an extra zero isn't caught.
-- **May a message in service be sent more often?** We assume that its receivers are safest if it isn't. So it keeps its period, unless a value that's already in it now requires a shorter one. That value can't move, so the message is sped up. We don't count its receivers as needing new software, since their layout is the same, even if it comes a thousand times as often. It's never sped up for a new value, though that can save a frame: beside a half-empty message at 20ms, a new value at 19ms gets a frame of its own.
-- **Should the input have to mark its end?** It needn't now. So a file that's cut off between two statements, or among a value's receivers, is planned as if it were whole. A required `end` line would catch that, but every existing file would need one.
-- **Must a load that's exactly at the limit always pass?** A period that doesn't divide a week is counted as up to one frame a week too many. So eleven frames at 11ms, which take exactly 64% of 250,000 bits a second, are printed as 64.01% and rejected at a limit of 64%. So is a load that's under the limit by less than that error. It only errs on the safe side. Exact fractions would mend it, with numbers of any size.
-- **Is a low enough load all that "often enough" needs?** We assume so. Identifiers and priorities aren't chosen, so nothing shows that a frame gets onto a busy bus within its period, and a limit of 100% is allowed.
 
 ## Rules that must always hold
 1. Every value is sent, in one place, at least as often as I asked.

@@ -65,9 +65,15 @@ Any bit that no field covers may be given to a new value. So list counters, chec
       bits 24-39  strut_left   needs 50ms    new
       bits 40-55  strut_right  needs 50ms    new
 
-The load counts each frame at its longest on the wire, which is 160 bits, or 135 with 11-bit identifiers. It's an average over time. The command doesn't choose identifiers or priorities, or work out how long a frame may wait for the bus.
+The load counts each frame at its longest on the wire, which is 160 bits, or 135 with 11-bit identifiers.
 
 The search is a heuristic, so a better plan may exist, even when this one is rejected. The same input always gets the same plan. The search takes up to about two milliseconds for each new value, and senders are planned in parallel: 6,000 values from 12 senders take about two seconds on four cores.
+
+## Limits
+- **A message is sped up only for a value that's already in it.** That alone puts no receiver on the list for new software, however much more often the message comes. It's never sped up for a new value, even if that would save a frame.
+- **The input needn't mark its end.** So a file that's cut off is planned as if it were whole, if what's left is still good input.
+- **A period that doesn't divide a week may be counted slightly high,** by less than one frame a week. So such a load may be rejected when it's exactly at the limit, or under it by less than that. Eleven full frames at 11ms take exactly 64% of 250,000 bits a second, and are counted as 64.01%.
+- **The verdict goes by the average load.** The command doesn't choose identifiers or priorities, or work out how long a frame may wait for the bus.
 
 ## What's proved, and what isn't
 **Proved:**
