@@ -87,6 +87,31 @@ test "bad input gets a message and no plan" with scenarios {
   })
 }
 
+test "a bitrate above 1,000,000 is refused, and 1,000,000 is allowed" with scenarios {
+  with_tool(() => {
+    rest = "limit 5%\nvalue strut struts 64 10ms logger\n"
+    for bitrate in ["2500000", "1000001"] {
+      expect run_command("", input: "bitrate {bitrate}\n{rest}") == refusal(
+        "line 1: expected a bitrate such as 250000, and at most 1000000, but found \"{bitrate}\""
+      )
+    }
+
+    expect run_command("", input: "bitrate 1000000\n{rest}") == CommandResult {
+      stdout: """
+        ACCEPTABLE: the bus load is 1.60%, within the limit of 5.00%.
+
+        Receivers that need new software:
+          logger, to read strut
+        Senders that need new software: struts
+
+        struts.1 from struts every 10ms, load 1.60% (new)
+          bits 0-63  strut  needs 10ms  new
+
+        """,
+    }
+  })
+}
+
 test "damaged input is refused or planned, and never panics" (position: u16, new_byte: u8?) {
   var input = copy example
   index = Int(position) % input.size
