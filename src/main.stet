@@ -64,6 +64,9 @@ fn main() -> u8 {
     any read_text(_) returned text { plan.truck == parse_truck(text) }
   }
 
+  // No plan is printed for a bus that's faster than classic CAN can be.
+  claim before present(plan) { plan.truck.bus.bitrate <= 1_000_000 }
+
   // Once it has tried to read a truck, only `present` can make it a success.
   claim if result == 0 { read_text never called or present returned 0 }
 

@@ -151,6 +151,13 @@ test "a number that's out of range or has no unit is refused" {
   expect parse_identifier("12") fails Mistake { .. }
 }
 
+test "a bitrate is refused at its line unless classic CAN can run at it" (drawn: Int, near: i8) {
+  for bitrate in [drawn, 1_000_000 + Int(near)] {
+    expect refused_line("limit 5%\nbitrate {bitrate}")
+      == if 1 <= bitrate <= 1_000_000 { none } else { 2 }
+  }
+}
+
 // What's wrong with the sample once these lines follow it, starting at line 11.
 fn complaint(lines: Str) -> Text {
   _ = parse_truck("{sample}\n{lines}") catch e { return "{e.line else 0}: {e.reason}" }
