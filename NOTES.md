@@ -1,7 +1,7 @@
 # Notes
 
 ## Open questions
-- **Which bus is it?** The spec doesn't say. We assume classic CAN, as haul trucks use for J1939, and that every frame has 64 bits of data, including those in service. A shorter message in service is counted as a full one, and a new value may be put past its end, which would lengthen it. Listing the missing bits as a value prevents that, or a message could be given a length. A bitrate above classic CAN's 1,000,000 is accepted, so an extra zero isn't caught.
+- **Which bus is it?** The spec doesn't say. We assume classic CAN, as haul trucks use for J1939, and that every frame has 64 bits of data, including those in service. A shorter message in service is counted as a full one, and a new value may be put past its end, which would lengthen it. Listing the missing bits as a value prevents that, or a message could be given a length.
 
 ## Rules that must always hold
 1. Every value is sent, in one place, at least as often as I asked.
@@ -12,6 +12,7 @@
 6. I'm told of every receiver that needs new software, and of no other.
 7. A message in service is sped up only as far as a value that's in service in it requires.
 8. No two frames share a name.
+9. No plan is printed for a bitrate above 1,000,000.
 
 ## Other rules
 - A load that equals the limit is acceptable, if its periods divide a week.

@@ -33,7 +33,7 @@ This is examples/haul.truck:
 
 | Statement | Meaning |
 |-|-|
-| `bitrate BITS_PER_SECOND` | The bus's speed. Required. |
+| `bitrate BITS_PER_SECOND` | The bus's speed, up to classic CAN's 1000000. Required. |
 | `limit PERCENT%` | The highest acceptable load, from 0% to 100%, with up to two decimal places. Required. |
 | `identifier BITS` | The size of a CAN identifier: 11, or 29, which is the default. |
 | `value NAME SENDER WIDTH PERIOD RECEIVER...` | A value of 1 to 64 bits, and the longest period at which it may be sent, such as `12.5ms` or `1s`. Put `+` before a receiver that doesn't yet read a value that's in service. |
@@ -84,6 +84,7 @@ The search is a heuristic, so a better plan may exist, even when this one is rej
   - Each message in service has the same name and sender, and isn't slowed. It's only sped up as far as a value that's in service in it requires.
   - No two fields share a bit, none runs past the end of its frame, and no two frames share a name.
 - **A plan that's over the limit is never presented as acceptable.** The report begins with `ACCEPTABLE`, and a run that reads a truck exits with 0, only if the plan for that truck is within the load limit. Exit code 0 also means that the whole report was written, and only the report and `--help` go to standard output. A plan that's within the limit is never rejected, provided that its periods divide a week, as the usual ones do.
+- **No plan is printed for a bitrate above 1,000,000.**
 - **The lists for new software are exact.** A receiver is listed with just those of its values that are new, or for which it's marked with `+`, and isn't listed if there are none. A sender is listed exactly when it has a new value, or a message that's sped up.
 - **Each step of the packer ends, and none panics,** unless a count overflows 64 bits. It took 15.3 million values from one sender, each with a frame of its own every microsecond, to do that. The command then exits with 101.
 

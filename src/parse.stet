@@ -3,7 +3,7 @@ must only panic explicitly
 
 part proofs/parse
 
-import ./bus { Bitrate, Bus, Identifier, Limit, Period, frame_bits }
+import ./bus { Bitrate, Bus, Identifier, Limit, Period, frame_bits, max_bitrate }
 import ./truck {
   Frame, Offset, Place, Receiver, Truck, Value, Width, are_laid_out, field_mask, has_distinct_names,
   marks_fields, unmarked_bits_are_clear,
@@ -292,7 +292,8 @@ fn ends_with_keyword(word: Str) -> Bool {
 }
 
 fn parse_bitrate(word: Str) -> Bitrate {
-  number_in(word, 1, Int.max_value()) else fail unexpected(word, "a bitrate such as 250000")
+  number_in(word, 1, max_bitrate)
+    else fail unexpected(word, "a bitrate such as 250000, and at most {max_bitrate}")
 }
 
 fn parse_identifier(word: Str) -> Identifier {

@@ -147,7 +147,7 @@ test "a number that's out of range or has no unit is refused" {
   expect parse_limit(each("40", "0.4", "100.01%", "-1%", "1.005%", "%")) fails Mistake { .. }
   expect parse_width(each("0", "65", "8.0", "99999999999999999999")) fails Mistake { .. }
   expect parse_offset(each("-1", "64")) fails Mistake { .. }
-  expect parse_bitrate(each("0", "250k")) fails Mistake { .. }
+  expect parse_bitrate(each("0", "250k", "99999999999999999999")) fails Mistake { .. }
   expect parse_identifier("12") fails Mistake { .. }
 }
 

@@ -12,6 +12,7 @@ pub table Pace | millis: Int {
 }
 
 type Positive = Int where it >= 1
+type UpToMegabit = Int where 1 <= it <= 1_000_000
 type SampleWidth = Int where 1 <= it <= 64
 type Spacing = Int where 0 <= it <= 20
 pub type Hundredths = Int where 0 <= it <= 10_000
@@ -27,7 +28,7 @@ pub fn SamplePeriod.micros(self) -> Int {
   }
 }
 
-pub type SampleBitrate = j1939 | megabit | thousands(u8) | other(Positive)
+pub type SampleBitrate = j1939 | megabit | thousands(u8) | other(UpToMegabit)
 
 pub fn SampleBitrate.bits_per_second(self) -> Int {
   match self {
