@@ -142,3 +142,32 @@ test "messages that no new value can use don't cost a frame" with scenarios {
       == "ACCEPTABLE: the bus load is 13.12%, within the limit of 15.00%."
   })
 }
+
+test "a short message in service isn't lengthened for a new value" with scenarios {
+  with_tool(() => {
+    truck = """
+      bitrate 250000
+      limit 10%
+      value brake_air brakes 16 100ms dash
+      value disc_temp brakes 16 500ms logger
+      message AIR1 brakes 100ms 2
+        field brake_air 0
+      """
+    expect run_command("", input: truck) == CommandResult {
+      stdout: """
+        ACCEPTABLE: the bus load is 0.53%, within the limit of 10.00%.
+
+        Receivers that need new software:
+          logger, to read disc_temp
+        Senders that need new software: brakes
+
+        AIR1 from brakes every 100ms, 2 bytes, load 0.40% (in service)
+          bits 0-15  brake_air  needs 100ms  in service
+
+        brakes.1 from brakes every 500ms, load 0.13% (new)
+          bits 0-15  disc_temp  needs 500ms  new
+
+        """,
+    }
+  })
+}
