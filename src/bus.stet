@@ -3,7 +3,8 @@
 // Load is worked out in whole numbers, by counting the frames that are sent in a week. Nearly every
 // period in real use divides a week, so the count is exact. For any other it's rounded up.
 
-pub const frame_bits = 64          // The data in each frame.
+pub const frame_bytes = 8  // The data in a full frame, as each new one is.
+pub const frame_bits = 8 * frame_bytes
 pub const max_bitrate = 1_000_000  // Classic CAN runs no faster.
 
 const week_seconds = 7 * 24 * 60 * 60
@@ -12,6 +13,7 @@ const week_micros = week_seconds * 1_000_000
 pub type Period = Int where it >= 1                  // In microseconds.
 pub type Bitrate = Int where 1 <= it <= max_bitrate  // In bits per second.
 pub type Limit = Int where 0 <= it <= 10_000         // In hundredths of a percent.
+pub type Length = Int where 0 <= it <= frame_bytes   // In bytes of data.
 
 // The two sizes of CAN identifier. `wire_bits` is the most that a frame can take on the cable, with
 // its header, its checksum, the worst case of stuff bits and the gap that follows it.

@@ -3,7 +3,9 @@ must only panic explicitly
 
 part proofs/parse
 
-import ./bus { Bitrate, Bus, Identifier, Limit, Period, frame_bits, max_bitrate }
+import ./bus {
+  Bitrate, Bus, Identifier, Length, Limit, Period, frame_bits, frame_bytes, max_bitrate,
+}
 import ./truck {
   Frame, Offset, Place, Receiver, Truck, Value, Width, are_laid_out, field_mask, has_distinct_names,
   marks_fields, unmarked_bits_are_clear,
@@ -150,13 +152,14 @@ fn Draft.add_statement(edit self, words: [Str], line: Int) {
         receivers: parse_receivers(words[5..]),
       }
     }
-    ["message", name, sender, period] => {
+    ["message", name, sender, period] | ["message", name, sender, period, _] => {
       if @message_names.has(name) { fail Mistake { reason: "message {name} is listed twice" } }
       @message_names.add(name)
       @messages.push(Frame {
         name: parse_name(name),
         sender: parse_name(sender),
         period: parse_period(period),
+        length: if words.get(4) is some(bytes) { parse_length(bytes) } else { frame_bytes },
       })
 
       @open_message = @messages.size - 1
@@ -164,7 +167,8 @@ fn Draft.add_statement(edit self, words: [Str], line: Int) {
     ["field", value, offset] => {
       frame = open_message else fail Mistake { reason: "a field has to follow its message" }
       @open_message = frame
-      @fields.push(FieldLine { line, value, place: Place { frame, offset: parse_offset(offset) } })
+      place = Place { frame, offset: parse_offset(offset, @messages[frame].name) }
+      @fields.push(FieldLine { line, value, place })
     }
     else => fail Mistake { reason: "expected {usage(words)}" }
   }
@@ -176,7 +180,7 @@ fn usage(words: [Str]) -> Text {
     ["identifier", ..] => "identifier BITS"
     ["limit", ..] => "limit PERCENT%"
     ["value", ..] => "value NAME SENDER WIDTH PERIOD RECEIVER..."
-    ["message", ..] => "message NAME SENDER PERIOD"
+    ["message", ..] => "message NAME SENDER PERIOD [BYTES]"
     ["field", ..] => "field VALUE OFFSET"
     else => "bitrate, identifier, limit, value, message or field"
   }
@@ -243,7 +247,7 @@ fn put_in_service(
     }
   }
 
-  if place.offset + value.width > frame_bits {
+  if place.offset + value.width > message.data_bits() {
     fail Mistake { reason: "{name} runs past the end of {message.name}" }
   }
 
@@ -306,8 +310,13 @@ fn parse_width(word: Str) -> Width {
   number_in(word, 1, frame_bits) else fail unexpected(word, "a width from 1 to 64 bits")
 }
 
-fn parse_offset(word: Str) -> Offset {
-  number_in(word, 0, frame_bits - 1) else fail unexpected(word, "an offset from 0 to 63")
+fn parse_offset(word: Str, message: Str) -> Offset {
+  if number_in(word, 0, frame_bits - 1) is some(offset) { return offset }
+  fail Mistake { reason: unexpected(word, "an offset from 0 to 63").reason + " in {message}" }
+}
+
+fn parse_length(word: Str) -> Length {
+  number_in(word, 0, frame_bytes) else fail unexpected(word, "a length from 0 to 8 bytes")
 }
 
 fn parse_limit(word: Str) -> Limit {

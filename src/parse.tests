@@ -146,7 +146,7 @@ test "a number that's out of range or has no unit is refused" {
   ) fails Mistake { .. }
   expect parse_limit(each("40", "0.4", "100.01%", "-1%", "1.005%", "%")) fails Mistake { .. }
   expect parse_width(each("0", "65", "8.0", "99999999999999999999")) fails Mistake { .. }
-  expect parse_offset(each("-1", "64")) fails Mistake { .. }
+  expect parse_offset(each("-1", "64"), "M") fails Mistake { .. }
   expect parse_bitrate(each("0", "250k", "99999999999999999999")) fails Mistake { .. }
   expect parse_identifier("12") fails Mistake { .. }
 }
@@ -187,6 +187,32 @@ test "a layout in service that breaks a rule is refused" {
   two_fields = "value fan engine 1 1s\nmessage M engine 1s\nfield oil 48\nfield fan"
   expect complaint("{two_fields} 47") == "nothing"
   expect complaint("{two_fields} {each(48, 63)}") == "14: fan overlaps another field of M"
+}
+
+test "a message has 0 to 8 bytes, and 8 if it doesn't say" {
+  length = each(0..=8)
+  expect parse_truck("{sample}\nmessage M engine 1s {length}").messages
+      .map(message => message.length)
+    == [8, length]
+}
+
+test "any other length is refused at its line" {
+  word = each("9", "-1", "+2", "2.0", "2B", "two", "99999999999999999999")
+  expect complaint("message M engine 1s {word}")
+    == `11: expected a length from 0 to 8 bytes, but found "` + word + `"`
+  expect complaint("message M engine 1s 2 bytes")
+    == "11: expected message NAME SENDER PERIOD [BYTES]"
+}
+
+test "a field that runs past its message's length is refused, and the message is named" {
+  (length, offset) = (each(0..=8), each(0..64))
+  expect complaint("message M engine 1s {length}\nfield oil {offset}")
+    == if offset + 16 <= 8 * length { "nothing" } else { "12: oil runs past the end of M" }
+}
+
+test "so is one that starts past the end of any frame" {
+  expect complaint("message M engine 1s 2\nfield oil 64")
+    == `12: expected an offset from 0 to 63, but found "64" in M`
 }
 
 test "the bitrate and the limit have no default" {

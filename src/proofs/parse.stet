@@ -75,10 +75,11 @@ spec fn gives_receivers(words: [List<u8>], receivers: [Receiver]) -> Bool {
 
 spec fn gives_message(words: [List<u8>], message: Frame) -> Bool {
   is_a("message", words)
-    and words.size == 4
+    and 4 <= words.size <= 5
     and words[1] == message.name
     and words[2] == message.sender
     and spells_period(words[3], message.period)
+    and if words.size == 5 { spells(words[4], message.length) } else { message.length == 8 }
 }
 
 spec fn gives_field(words: [List<u8>], earlier: Int, name: Text, place: Place) -> Bool {
