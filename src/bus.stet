@@ -15,6 +15,11 @@ pub type Bitrate = Int where 1 <= it <= max_bitrate  // In bits per second.
 pub type Limit = Int where 0 <= it <= 10_000         // In hundredths of a percent.
 pub type Length = Int where 0 <= it <= frame_bytes   // In bytes of data.
 
+// A periodic message, which is either in service or planned.
+pub data Frame { name: Text, sender: Text, period: Period, length: Length = frame_bytes }
+
+pub fn Frame.data_bits(self) -> Int { 8 * @length }
+
 // The two sizes of CAN identifier. `wire_bits` is the most that a frame can take on the cable, with
 // its header, its checksum, the worst case of stuff bits and the gap that follows it.
 pub table Identifier | bits: u8 | wire_bits: u8 {
@@ -30,22 +35,20 @@ pub fn sends_per_week(period: Period) -> Int {
   (week_micros - 1) / period + 1
 }
 
-// The share of the cable's time that frames with these periods take, in hundredths of a percent.
+// The share of the cable's time that these frames take, in hundredths of a percent.
 // It's rounded up, so a load that's over a limit never looks equal to it.
-pub fn Bus.load(self, periods: [Period]) -> i128 {
+pub fn Bus.load(self, frames: [Frame]) -> i128 {
   // The load is never understated.
-  claim every span: Size { @takes_at_most(periods, span, result) }
+  claim every span: Size { @takes_at_most(frames, span, result) }
 
   // For periods that divide a week, it's the lowest figure that isn't.
-  claim if all_divide_week(periods) { not @takes_at_most(periods, week_micros, result - 1) }
+  claim if all_divide_week(frames) { not @takes_at_most(frames, week_micros, result - 1) }
 
   var sends = i128(0)
-  for at, period in periods {
-    invariant every span: Size {
-      frames_due(periods[..at], span) * week_micros <= sends * span
-    }
+  for at, frame in frames {
+    invariant every span: Size { frames_due(frames[..at], span) * week_micros <= sends * span }
 
-    sends += sends_per_week(period)
+    sends += sends_per_week(frame.period)
   }
 
   used = sends * @identifier.wire_bits * 10_000
@@ -55,12 +58,12 @@ pub fn Bus.load(self, periods: [Period]) -> i128 {
 
 // Whether the frames that fall due in `span` microseconds take at most `share` hundredths of a
 // percent of that time. For a span that all the periods divide, this is the exact load.
-pub spec fn Bus.takes_at_most(self, periods: [Period], span: Int, share: Int) -> Bool {
-  frames_due(periods, span) * @identifier.wire_bits * 1_000_000 * 10_000 <= share * @bitrate * span
+pub spec fn Bus.takes_at_most(self, frames: [Frame], span: Int, share: Int) -> Bool {
+  frames_due(frames, span) * @identifier.wire_bits * 1_000_000 * 10_000 <= share * @bitrate * span
 }
 
-spec fn frames_due(periods: [Period], span: Int) -> Int { periods.sum(period => span / period) }
+spec fn frames_due(frames: [Frame], span: Int) -> Int { frames.sum(frame => span / frame.period) }
 
-pub spec fn all_divide_week(periods: [Period]) -> Bool {
-  every period in periods { week_micros % period == 0 }
+pub spec fn all_divide_week(frames: [Frame]) -> Bool {
+  every frame in frames { week_micros % frame.period == 0 }
 }

@@ -7,12 +7,12 @@ import ./bins {
   Bin, Gap, Item, first_fill, is_packing, least_traffic, tally, times_packed, times_used,
   total_width,
 }
-import ./bus { Period }
+import ./bus { Frame, Period }
 import ./improve { improve }
 import ./plan { Layout, keeps_messages, obeys_rules, speeds_up_only_as_needed }
 import ./truck {
-  Frame, Place, Truck, Value, are_disjoint, field_mask, fits, has_distinct_names, is_clear,
-  marks_fields, misses, places_in_service, unmarked_bits_are_clear,
+  Place, Truck, Value, are_disjoint, field_mask, fits, has_distinct_names, is_clear, marks_fields,
+  misses, places_in_service, unmarked_bits_are_clear,
 }
 
 // Senders never share a frame, so each is a problem of its own.

@@ -4,10 +4,10 @@ must only panic explicitly
 part proofs/parse
 
 import ./bus {
-  Bitrate, Bus, Identifier, Length, Limit, Period, frame_bits, frame_bytes, max_bitrate,
+  Bitrate, Bus, Frame, Identifier, Length, Limit, Period, frame_bits, frame_bytes, max_bitrate,
 }
 import ./truck {
-  Frame, Offset, Place, Receiver, Truck, Value, Width, are_laid_out, field_mask, has_distinct_names,
+  Offset, Place, Receiver, Truck, Value, Width, are_laid_out, field_mask, has_distinct_names,
   marks_fields, unmarked_bits_are_clear,
 }
 

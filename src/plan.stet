@@ -1,6 +1,6 @@
 // The rules that every plan obeys. The packer only proposes a layout, and the check here decides.
-import ./bus { Period, all_divide_week, frame_bits }
-import ./truck { Frame, Place, Truck, Value, field_mask, has_distinct_names }
+import ./bus { Frame, Period, all_divide_week, frame_bits }
+import ./truck { Place, Truck, Value, field_mask, has_distinct_names }
 
 // The frames begin with the truck's messages, in their order, and `places[i]` is for value i.
 pub data Layout { frames: List<Frame>, places: List<Place> }
@@ -157,26 +157,21 @@ fn are_apart(values: [Value], places: [Place], frame_count: Size) -> Bool {
 
 // In hundredths of a percent. It counts every frame, including those already in service.
 pub fn Plan.load(self) -> i128 {
-  claim every span: Size { @truck.bus.takes_at_most(@periods(), span, result) }
+  claim every span: Size { @truck.bus.takes_at_most(@layout.frames, span, result) }
 
-  @truck.bus.load(@periods())
+  @truck.bus.load(@layout.frames)
 }
 
 pub fn Plan.is_acceptable(self) -> Bool {
   claim if result { @stays_within_limit() }
-  claim if all_divide_week(@periods()) and @stays_within_limit() { result }
+  claim if all_divide_week(@layout.frames) and @stays_within_limit() { result }
 
   @load() <= @truck.bus.limit
 }
 
 // There's no span of time whose frames need more of the cable than the limit allows.
 pub spec fn Plan.stays_within_limit(self) -> Bool {
-  every span: Size { @truck.bus.takes_at_most(@periods(), span, @truck.bus.limit) }
-}
-
-fn Plan.periods(self) -> List<Period> {
-  claim result.size == @layout.frames.size
-  claim every i, frame in @layout.frames { result[i] == frame.period }
-
-  @layout.frames.map(frame => frame.period)
+  every span: Size {
+    @truck.bus.takes_at_most(@layout.frames, span, @truck.bus.limit)
+  }
 }

@@ -1,8 +1,8 @@
 // Writes a plan out for an engineer: the verdict, who needs new software, and each frame's layout.
 import unicode
-import ./bus { Period }
+import ./bus { Frame, Period }
 import ./plan { Plan }
-import ./truck { Frame, Offset, Value }
+import ./truck { Offset, Value }
 import ./updates { receivers_to_update, senders_to_update }
 
 pub fn report(plan: Plan) -> Text {
@@ -56,7 +56,7 @@ fn heading(plan: Plan, frame: Frame, message: Frame?) -> Text {
     some(before) => "in service, sped up from {millis(before.period)}"
   }
 
-  load = percent(plan.truck.bus.load([frame.period]))
+  load = percent(plan.truck.bus.load([frame]))
   "{frame.name} from {frame.sender} every {millis(frame.period)}, load {load} ({status})"
 }
 

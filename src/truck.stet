@@ -1,13 +1,8 @@
 // What the engineers know about a truck: its bus, its values and the messages in service.
-import ./bus { Bus, Length, Period, frame_bits, frame_bytes }
+import ./bus { Bus, Frame, Period, frame_bits }
 
 pub type Width = Int where 1 <= it <= frame_bits
 pub type Offset = Int where 0 <= it < frame_bits
-
-// A periodic message, which is either in service or planned.
-pub data Frame { name: Text, sender: Text, period: Period, length: Length = frame_bytes }
-
-pub fn Frame.data_bits(self) -> Int { 8 * @length }
 
 // Where a value travels: an index into a list of frames, and the value's first bit in that frame.
 pub data Place { frame: Size, offset: Offset }

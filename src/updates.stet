@@ -1,7 +1,8 @@
 // Who needs new software. What's in service never moves, so a receiver only needs it to read a
 // value that it doesn't read today.
+import ./bus { Frame }
 import ./plan { Plan }
-import ./truck { Frame, Value }
+import ./truck { Value }
 
 // Returns each such receiver, with the names of the values that it has to learn.
 pub fn receivers_to_update(values: [Value]) -> Map<Text, List<Text>> {
