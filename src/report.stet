@@ -1,6 +1,6 @@
 // Writes a plan out for an engineer: the verdict, who needs new software, and each frame's layout.
 import unicode
-import ./bus { Frame, Period }
+import ./bus { Frame, Period, frame_bytes }
 import ./plan { Plan }
 import ./truck { Offset, Value }
 import ./updates { receivers_to_update, senders_to_update }
@@ -56,8 +56,14 @@ fn heading(plan: Plan, frame: Frame, message: Frame?) -> Text {
     some(before) => "in service, sped up from {millis(before.period)}"
   }
 
+  length = if frame.length < frame_bytes {
+    ", {frame.length.with_noun("byte", "bytes")}"
+  } else {
+    ""
+  }
+
   load = percent(plan.truck.bus.load([frame]))
-  "{frame.name} from {frame.sender} every {millis(frame.period)}, load {load} ({status})"
+  "{frame.name} from {frame.sender} every {millis(frame.period)}{length}, load {load} ({status})"
 }
 
 fn field_row(value: Value, offset: Offset) -> List<Text> {

@@ -178,3 +178,10 @@ test "a sender is named exactly when it has a new value or a faster message" (sa
   list = if senders.is_empty() { "(none)" } else { senders.keys().sorted().join(" ") }
   expect printed(sample).contains("\nSenders that need new software: {list}\n")
 }
+
+test "a heading gives a length that's under 8 bytes" {
+  (length, shown) = each((0, "0 bytes, "), (1, "1 byte, "), (7, "7 bytes, "), (8, ""))
+  parsed = parse_truck("bitrate 250000\nlimit 5%\nmessage M engine 100ms {length}")
+  plan = Plan.checked(parsed, pack(parsed)) else panic("the layout breaks a rule")
+  expect report(plan).contains("\nM from engine every 100ms, {shown}load ")
+}
