@@ -20,12 +20,15 @@ pub data Frame { name: Text, sender: Text, period: Period, length: Length = fram
 
 pub fn Frame.data_bits(self) -> Int { 8 * @length }
 
-// The two sizes of CAN identifier. `wire_bits` is the most that a frame can take on the cable, with
-// its header, its checksum, the worst case of stuff bits and the gap that follows it.
-pub table Identifier | bits: u8 | wire_bits: u8 {
-  standard           | 11       | 135
-  extended           | 29       | 160
+// The two sizes of CAN identifier. `overhead_bits` is what a frame with no data takes on the cable.
+pub table Identifier | bits: u8 | overhead_bits: u8 {
+  standard           | 11       | 55
+  extended           | 29       | 80
 }
+
+// The most that a frame can take on the cable, with its header, its checksum, the worst case of
+// stuff bits and the gap that follows it.
+pub fn Identifier.wire_bits(self, length: Length) -> Int { @overhead_bits + 10 * length }
 
 pub data Bus { bitrate: Bitrate, identifier: Identifier, limit: Limit }
 
@@ -46,12 +49,15 @@ pub fn Bus.load(self, frames: [Frame]) -> i128 {
 
   var sends = i128(0)
   for at, frame in frames {
-    invariant every span: Size { frames_due(frames[..at], span) * week_micros <= sends * span }
+    invariant every span: Size {
+      @bits_due(frames[..at], span) * week_micros
+        <= sends * @identifier.wire_bits(frame_bytes) * span
+    }
 
     sends += sends_per_week(frame.period)
   }
 
-  used = sends * @identifier.wire_bits * 10_000
+  used = sends * @identifier.wire_bits(frame_bytes) * 10_000
   available = i128(@bitrate) * week_seconds
   (used + available - 1) / available
 }
@@ -59,10 +65,13 @@ pub fn Bus.load(self, frames: [Frame]) -> i128 {
 // Whether the frames that fall due in `span` microseconds take at most `share` hundredths of a
 // percent of that time. For a span that all the periods divide, this is the exact load.
 pub spec fn Bus.takes_at_most(self, frames: [Frame], span: Int, share: Int) -> Bool {
-  frames_due(frames, span) * @identifier.wire_bits * 1_000_000 * 10_000 <= share * @bitrate * span
+  @bits_due(frames, span) * 1_000_000 * 10_000 <= share * @bitrate * span
 }
 
-spec fn frames_due(frames: [Frame], span: Int) -> Int { frames.sum(frame => span / frame.period) }
+// Each frame counts at its own length.
+spec fn Bus.bits_due(self, frames: [Frame], span: Int) -> Int {
+  frames.sum(frame => (span / frame.period) * @identifier.wire_bits(frame.length))
+}
 
 pub spec fn all_divide_week(frames: [Frame]) -> Bool {
   every frame in frames { week_micros % frame.period == 0 }

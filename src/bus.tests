@@ -31,8 +31,9 @@ test "the load may be far above the whole cable" {
 
 // A stuff bit can follow the first five bits, and then every four, up to the end of the checksum.
 test "a frame's size on the wire follows from its format" {
+  length = Length(each(0..=8))
   for (identifier, header) in [(Identifier.standard, 19), (Identifier.extended, 39)] {
-    stuffed = header + 64 + 15
-    expect identifier.wire_bits == stuffed + (stuffed - 1) / 4 + 13
+    stuffed = header + 8 * length + 15
+    expect identifier.wire_bits(length) == stuffed + (stuffed - 1) / 4 + 13
   }
 }

@@ -9,7 +9,9 @@ import ./bins {
 }
 import ./bus { Frame, Period }
 import ./improve { improve }
-import ./plan { Layout, keeps_messages, obeys_rules, speeds_up_only_as_needed }
+import ./plan {
+  Layout, adds_only_full_frames, keeps_messages, obeys_rules, speeds_up_only_as_needed,
+}
 import ./truck {
   Place, Truck, Value, are_disjoint, field_mask, fits, has_distinct_names, is_clear, marks_fields,
   misses, places_in_service, unmarked_bits_are_clear,
@@ -21,6 +23,7 @@ type Sender { name: Text, items: List<Item> = [], gaps: List<Gap> = [] }
 // A layout that obeys the rules so far, though some values have no place yet.
 type Draft { frames: List<Frame>, names: Set<Text>, places: List<Place?>, truck: ProofOnly<Truck> }
   claim keeps_messages(@truck.messages, @frames) and speeds_up_only_as_needed(@truck, @frames)
+  claim adds_only_full_frames(@truck.messages, @frames)
   claim has_distinct_names(@frames) and every frame in @frames { @names.has(frame.name) }
   claim are_disjoint(@truck.values, @places)
   claim are_carried(@truck.values, @places, @frames)

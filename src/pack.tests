@@ -54,7 +54,7 @@ test "whole bytes are only off a boundary if both ends of their gap are" (sample
   for index, place in pack(truck).places {
     value = truck.values[index]
     if value.in_service is not none or value.width % 8 != 0 { continue }
-    var start = 0, end = 64
+    var start = 0, end = 8 * (truck.messages.get(place.frame)?.length else 8)
     for other in truck.values {
       fixed = other.in_service else continue
       if fixed.frame != place.frame { continue }

@@ -49,12 +49,13 @@ test "reads every kind of statement" {
 test "a generated truck reads back, however it's written" (generated: Sample) {
   parsed = parse_truck(generated.text())
   expect parsed.bus.bitrate == generated.bitrate.bits_per_second()
-  expect parsed.bus.identifier.wire_bits == generated.identifier.wire_bits
+  expect parsed.bus.identifier.overhead_bits == generated.identifier.overhead_bits
   expect parsed.bus.limit == generated.limit
   expect parsed.messages == List.filled_by(generated.messages.size, i => Frame {
     name: generated.message_name(i),
     sender: generated.messages[i].sender.name,
     period: generated.messages[i].period.micros(),
+    length: generated.messages[i].length(),
   })
 
   expect parsed.values == generated.listed().map(entry => Value {

@@ -12,6 +12,7 @@ pub type Plan { pub readonly truck: Truck, pub readonly layout: Layout }
 pub spec fn obeys_rules(truck: Truck, layout: Layout) -> Bool {
   carries_every_value(truck.values, layout)
     and keeps_messages(truck.messages, layout.frames)
+    and adds_only_full_frames(truck.messages, layout.frames)
     and speeds_up_only_as_needed(truck, layout.frames)
     and has_distinct_names(layout.frames)
     and has_no_overlap(truck.values, layout.places)
@@ -23,7 +24,7 @@ spec fn carries_every_value(values: [Value], layout: Layout) -> Bool {
     place.frame < layout.frames.size
       and layout.frames[place.frame].sender == value.sender
       and layout.frames[place.frame].period <= value.period
-      and place.offset + value.width <= 64
+      and place.offset + value.width <= 8 * layout.frames[place.frame].length
       and (value.in_service is none or value.in_service == place)
   }
 }
@@ -32,8 +33,13 @@ pub spec fn keeps_messages(messages: [Frame], frames: [Frame]) -> Bool {
   messages.size <= frames.size and every i, message in messages {
     frames[i].name == message.name
       and frames[i].sender == message.sender
+      and frames[i].length == message.length
       and frames[i].period <= message.period
   }
+}
+
+pub spec fn adds_only_full_frames(messages: [Frame], frames: [Frame]) -> Bool {
+  every i in messages.size..frames.size { frames[i].length == 8 }
 }
 
 // A message's period is its old one, or that of a value that's in service in it.

@@ -11,6 +11,7 @@ type PrintedFrame {
   name: Text,
   sender: Text,
   micros: Int,
+  length: Int,
   load: Text,
   status: Text,
   fields: List<PrintedField> = [],
@@ -29,10 +30,17 @@ fn read_frames(text: Str) -> List<PrintedFrame> {
   for line in text.lines() {
     words = line.words().list()
     match words {
-      [name, "from", sender, "every", period, "load", load, ..] => {
+      [name, "from", sender, "every", period, ..] => {
         (whole, fraction) = period.trim_suffix("ms,").cut('.')
         micros = number(whole + (fraction else "").pad_end(3, '0'))
-        frames.push(PrintedFrame { name, sender, micros, load, status: words[7..].join(" ") })
+        (length, rest) = if words[5] == "load" {
+          (8, words[6..])
+        } else {
+          (number(words[5]), words[8..])
+        }
+
+        status = rest[1..].join(" ")
+        frames.push(PrintedFrame { name, sender, micros, length, load: rest[0], status })
       }
       ["bits", range, value, "needs", needs, ..] => {
         ends = range.split('-').map(end => number(end))
@@ -57,10 +65,13 @@ fn needed_micros(sample: Sample, message: Int) -> Int {
   micros
 }
 
-// In hundredths of a percent, with both roundings as NOTES.md gives them.
+// In hundredths of a percent, with both roundings as README.md and NOTES.md give them.
 fn expected_load(sample: Sample, frames: [PrintedFrame]) -> i128 {
-  sends = frames.sum(frame => 604_800_000_000.ceil_div(frame.micros))
-  used = i128(sends) * sample.identifier.wire_bits * 10_000
+  bits = frames.sum(frame => {
+    604_800_000_000.ceil_div(frame.micros) * (sample.identifier.overhead_bits + 10 * frame.length)
+  })
+
+  used = i128(bits) * 10_000
   available = i128(sample.bitrate.bits_per_second()) * 604_800
   used / available + Int(used % available != 0)
 }
@@ -79,7 +90,7 @@ test "each value is printed once, as it was listed, where it's allowed to be" (s
       expect frame.sender == entry.value.sender.name
       expect frame.micros <= entry.value.period.micros()
       expect field.last - field.first + 1 == entry.value.width
-      expect next_free <= field.first and field.last < 64
+      expect next_free <= field.first and field.last < 8 * frame.length
       expect field.needs == in_millis(entry.value.period.micros())
       expect field.status == if entry.in_service is none { "new" } else { "in service" }
       if entry.in_service is some((message, offset)) {
@@ -100,6 +111,12 @@ test "a message's period changes only for a value that's in service in it" (samp
     expect frame.micros == needed_micros(sample, index)
     change = if frame.micros == before { "" } else { ", sped up from {in_millis(before)}" }
     expect frame.status == "(in service{change})"
+  }
+}
+
+test "a message keeps its length, and a new frame has 8 bytes" (sample: Sample) {
+  for index, frame in read_frames(printed(sample)) {
+    expect frame.length == (sample.messages.get(index)?.length() else 8)
   }
 }
 

@@ -14,6 +14,7 @@ pub table Pace | millis: Int {
 type Positive = Int where it >= 1
 type UpToMegabit = Int where 1 <= it <= 1_000_000
 type SampleWidth = Int where 1 <= it <= 64
+type SampleLength = Int where 0 <= it <= 8
 type Spacing = Int where 0 <= it <= 20
 pub type Hundredths = Int where 0 <= it <= 10_000
 
@@ -50,12 +51,19 @@ pub data SampleValue {
 }
 
 // Each field follows the one before it, after some spare bits.
-pub data SampleMessage { sender: Unit, period: SamplePeriod, fields: List<(Spacing, SampleValue)> }
+pub data SampleMessage {
+  sender: Unit,
+  period: SamplePeriod,
+  stated_length: SampleLength?,
+  fields: List<(Spacing, SampleValue)>,
+}
 
-pub table SampleIdentifier | statement: Str  | wire_bits: Int {
-  unstated                 | ""              | 160
-  short                    | "identifier 11" | 135
-  long                     | "identifier 29" | 160
+pub fn SampleMessage.length(self) -> SampleLength { @stated_length else 8 }
+
+pub table SampleIdentifier | statement: Str  | overhead_bits: Int {
+  unstated                 | ""              | 80
+  short                    | "identifier 11" | 55
+  long                     | "identifier 29" | 80
 }
 
 pub table LineEnd | characters: Str {
@@ -93,7 +101,7 @@ pub fn Sample.listed(self) -> List<Listed> {
     var end = 0
     for (spacing, value) in message.fields {
       offset = end + spacing
-      fits = offset + value.width <= 64
+      fits = offset + value.width <= 8 * message.length()
       if fits { end = offset + value.width }
       listed.push(Listed {
         name: "v{listed.size}",
@@ -121,7 +129,8 @@ pub fn Sample.text(self) -> Text {
 
   var messages = List<Text>()
   for index, message in @messages {
-    messages.push("message {@message_name(index)} {message.sender} {@style.period(message.period)}")
+    start = "message {@message_name(index)} {message.sender} {@style.period(message.period)}"
+    messages.push(if message.stated_length is some(length) { "{start} {length}" } else { start })
     for entry in listed {
       if entry.in_service is some((frame, offset)) and frame == index {
         messages.push("  field {entry.name} {offset}")

@@ -38,7 +38,7 @@ pub spec fn places_in_service(values: [Value]) -> [Place?] { values.map(value =>
 pub spec fn fits(value: Value, place: Place, frames: [Frame]) -> Bool {
   place.frame < frames.size
     and frames[place.frame].sender == value.sender
-    and place.offset + value.width <= 64
+    and place.offset + value.width <= 8 * frames[place.frame].length
 }
 
 // No two of the values that have a place overlap.
