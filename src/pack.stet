@@ -14,7 +14,7 @@ import ./plan {
 }
 import ./truck {
   Place, Truck, Value, are_disjoint, field_mask, fits, has_distinct_names, is_clear, marks_fields,
-  misses, places_in_service, unmarked_bits_are_clear,
+  misses, past_end_mask, places_in_service, unmarked_bits_are_clear,
 }
 
 // Senders never share a frame, so each is a problem of its own.
@@ -196,7 +196,7 @@ fn group_by_sender(truck: Truck, frames: [Frame]) -> List<Sender> {
     invariant has_new_values(senders, truck.values, truck.values.size)
 
     edit sender = senders.get(frame.sender) else continue
-    gaps = find_gaps(index, frame.period, taken[index])
+    gaps = find_gaps(index, frame.period, taken[index] | past_end_mask(frame.length))
     prove every gap in gaps {
       is_spare(gap, frame.sender, truck.values, places_in_service(truck.values), frames)
     } by {

@@ -36,6 +36,12 @@ test "a message with no fields is all spare" {
   expect packed("message M engine 1s\nvalue a engine 64 1s") == ["M 1000ms 0"]
 }
 
+test "a short message is filled up to its last bit, and no further" {
+  (length, width) = (each(0..=8), each(1..=64))
+  expect packed("message M engine 1s {length}\nvalue a engine {width} 1s")[0]
+    == if width <= 8 * length { "M 1000ms 0" } else { "engine.1 1000ms 0" }
+}
+
 test "a message is sped up for a value that's in it, and is never slowed" {
   expect packed("value a engine 8 50ms\nvalue b engine 8 50ms\nmessage M engine 1s\nfield a 0")
     == ["M 50ms 0", "M 50ms 8"]

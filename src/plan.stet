@@ -1,5 +1,5 @@
 // The rules that every plan obeys. The packer only proposes a layout, and the check here decides.
-import ./bus { Frame, Period, all_divide_week, frame_bits }
+import ./bus { Frame, Period, all_divide_week, frame_bits, frame_bytes }
 import ./truck { Place, Truck, Value, field_mask, has_distinct_names }
 
 // The frames begin with the truck's messages, in their order, and `places[i]` is for value i.
@@ -82,14 +82,18 @@ pub fn Plan.checked(take truck: Truck, take layout: Layout) -> Plan? {
   for i, message in truck.messages {
     frame = layout.frames[i]
     if frame.name != message.name or frame.sender != message.sender { return none }
-    if frame.period > message.period { return none }
+    if frame.length != message.length or frame.period > message.period { return none }
+  }
+
+  for i in truck.messages.size..layout.frames.size {
+    if layout.frames[i].length != frame_bytes { return none }
   }
 
   for i, value in truck.values {
     place = layout.places[i]
     frame = try layout.frames.get(place.frame)
     if frame.sender != value.sender or frame.period > value.period { return none }
-    if place.offset + value.width > frame_bits { return none }
+    if place.offset + value.width > frame.data_bits() { return none }
     if value.in_service is some(fixed) and fixed != place { return none }
   }
 

@@ -65,6 +65,23 @@ test "what's in service stays as it is" {
   })
 }
 
+test "no value, old or new, may lie past the end of a short message" {
+  // Value 0 is in service at bits 8-23, and value 1 has 8 bits.
+  (length, offset) = (bus.Length(each(0..=8)), each(0, 24, 25))
+  var truck = sample_truck(), layout = sample_layout()
+  truck.messages[0].length = length
+  layout.frames[0].length = length
+  layout.places[1].offset = offset
+  expect (Plan.checked(truck, layout) is not none) == (max(24, offset + 8) <= 8 * length)
+}
+
+test "a message keeps its length, and a new frame is full" {
+  var truck = sample_truck()
+  truck.messages[each(0, 1)].length = 7
+  expect Plan.checked(truck, sample_layout()) is none
+  expect not passes_after((edit layout) => { layout.frames[each(0, 1, 2)].length = 7 })
+}
+
 test "a message is sped up only as far as a value in service in it needs" {
   expect not passes_after((edit layout) => { layout.frames[each(0, 1)].period = 10_000 })
 

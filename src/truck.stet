@@ -1,5 +1,5 @@
 // What the engineers know about a truck: its bus, its values and the messages in service.
-import ./bus { Bus, Frame, Period, frame_bits }
+import ./bus { Bus, Frame, Length, Period, frame_bits, frame_bytes }
 
 pub type Width = Int where 1 <= it <= frame_bits
 pub type Offset = Int where 0 <= it < frame_bits
@@ -112,3 +112,10 @@ pub fn field_mask(offset: Offset, width: Width) -> u64 {
 expect field_mask(0, 64) == u64.max_value()
 expect field_mask(4, 3) == 0b111_0000
 expect field_mask(63, 1) == u64(1) << 63
+
+// The bits that a frame of this length doesn't have.
+pub fn past_end_mask(length: Length) -> u64 {
+  claim every bit in 0..64 { has_bit(result, bit) == (bit >= 8 * length) } by bits
+
+  if length == frame_bytes { 0 } else { u64.max_value() <<% (8 * length) }
+}
