@@ -47,17 +47,14 @@ pub fn Bus.load(self, frames: [Frame]) -> i128 {
   // For periods that divide a week, it's the lowest figure that isn't.
   claim if all_divide_week(frames) { not @takes_at_most(frames, week_micros, result - 1) }
 
-  var sends = i128(0)
+  var bits = i128(0)
   for at, frame in frames {
-    invariant every span: Size {
-      @bits_due(frames[..at], span) * week_micros
-        <= sends * @identifier.wire_bits(frame_bytes) * span
-    }
+    invariant every span: Size { @bits_due(frames[..at], span) * week_micros <= bits * span }
 
-    sends += sends_per_week(frame.period)
+    bits += sends_per_week(frame.period) * @identifier.wire_bits(frame.length)
   }
 
-  used = sends * @identifier.wire_bits(frame_bytes) * 10_000
+  used = bits * 10_000
   available = i128(@bitrate) * week_seconds
   (used + available - 1) / available
 }

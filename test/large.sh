@@ -16,9 +16,12 @@ BEGIN {
   for (i = 0; i < 1000; i++) {
     sender = "unit" draw(12)
     period = periods[1 + draw(8)] "ms"
-    print "value old" i, sender, 24 + draw(25), period, "gearbox"
-    print "message m" i, sender, period
-    print "field old" i, draw(17)
+    width = 24 + draw(25)
+    offset = draw(17)
+    print "value old" i, sender, width, period, "gearbox"
+    # Every other message is only as long as its field needs.
+    print "message m" i, sender, period, (i % 2 ? int((offset + width + 7) / 8) : "")
+    print "field old" i, offset
   }
 }' > truck
 
@@ -28,18 +31,24 @@ BEGIN {
 awk 'function fail(why) { print why ": " $0; failed = 1; exit 1 }
 FILENAME == "truck" {
   if ($1 == "value") { sender[$2] = $3; width[$2] = $4; period[$2] = $5 + 0; unsent++ }
-  if ($1 == "message") message = $2
+  if ($1 == "message") { message = $2; if (NF == 5) stated[$2] = $5 }
   if ($1 == "field") fixed[$2] = message " " $3
   next
 }
 FNR == 1 { printed_load = $6 }
-$2 == "from" { frame = $1; from = $3; every = $5 + 0; free = 0; sends += 10000 / every }
+$2 == "from" {
+  frame = $1; from = $3; every = $5 + 0; free = 0
+  bytes = $6 == "load" ? 8 : $6
+  if (bytes != (frame in stated ? stated[frame] : 8)) fail("the wrong length")
+  wire_bits += 10000 / every * (80 + 10 * bytes)
+}
 $2 == "to" && $1 != "dash," { fail("this receiver has nothing new to read") }
 $1 == "bits" {
   split($2, ends, "-")
   if (seen[$3]++) fail("sent twice")
   if (from != sender[$3] || every > period[$3]) fail("in the wrong frame")
-  if (ends[1] < free || ends[2] > 63 || ends[2] - ends[1] + 1 != width[$3]) fail("in the wrong bits")
+  if (ends[2] >= 8 * bytes) fail("past the end")
+  if (ends[1] < free || ends[2] - ends[1] + 1 != width[$3]) fail("in the wrong bits")
   if ($3 in fixed && fixed[$3] != frame " " ends[1]) fail("moved")
   free = ends[2] + 1
   unsent--
@@ -48,7 +57,7 @@ END {
   if (failed) exit 1
   if (unsent != 0) fail(unsent " values are missing")
 
-  # There are `sends` frames of 160 bits in 10 seconds, and 1,000 bits are 0.01% of that time.
-  load = int((sends * 160 + 999) / 1000)
+  # There are `wire_bits` on the cable in 10 seconds, and 1,000 bits are 0.01% of that time.
+  load = int((wire_bits + 999) / 1000)
   if (printed_load != sprintf("%d.%02d%%,", load / 100, load % 100)) fail("the load is " load)
 }' truck plan
