@@ -23,7 +23,7 @@ spec fn is_spare(
   frame < frames.size
     and frames[frame].sender == sender
     and frames[frame].period == gap.period
-    and offset + gap.width <= 64
+    and offset + gap.width <= 8 * frames[frame].length
     and is_clear(values, places, frame, offset, offset + gap.width)
 }
 
