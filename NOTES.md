@@ -1,25 +1,26 @@
 # Notes
 
 ## Open questions
-- **Which bus is it?** The spec doesn't say. We assume classic CAN, as haul trucks use for J1939, and that every frame has 64 bits of data, including those in service. A shorter message in service is counted as a full one, and a new value may be put past its end, which would lengthen it. Listing the missing bits as a value prevents that, or a message could be given a length.
+None.
 
 ## Rules that must always hold
 1. Every value is sent, in one place, at least as often as I asked.
 2. A value travels in a frame of its own sender.
 3. A value in service stays in its message at its exact offset, and no message in service is dropped, slowed or given to another sender.
 4. No two fields share a bit, and none runs past the end of its frame.
-5. A plan that exceeds my load limit is never presented as acceptable.
+5. A plan that exceeds my load limit, with each frame counted at its own length, is never presented as acceptable.
 6. I'm told of every receiver that needs new software, and of no other.
 7. A message in service is sped up only as far as a value that's in service in it requires.
 8. No two frames share a name.
 9. No plan is printed for a bitrate above 1,000,000.
+10. A message in service keeps its length, and no value, old or new, lies past its end.
 
 ## Other rules
 - A load that equals the limit is acceptable, if its periods divide a week.
 - Printed loads are rounded up to 0.01%, so the frames' figures may add up to a little more than the total.
 - A line ends with LF, CR LF or a lone CR. A vertical tab, U+0085, U+2028 or U+2029 is refused, even in a comment, since some editors show it as a line break. So is a form feed that has text on both sides.
 - Two statements on one line are refused. So that this can be told, a receiver can't be named like a period, such as `10ms`, or begin with a digit if an earlier one ends with `bitrate`, `identifier`, `value`, `message` or `field`.
-- A layout in service is refused as bad input if its fields overlap, run past bit 63 or belong to another sender, or if a value is in it twice.
+- A layout in service is refused as bad input if its fields overlap, run past the end of their message or belong to another sender, or if a value is in it twice.
 - A field is one run of bits. A value is never split, and spare bits on either side of a field in service aren't joined.
 - New values of whole bytes start on byte boundaries, unless their run of spare bits has neither end on one.
 - New frames are named `SENDER.1`, `SENDER.2` and so on, fastest first, skipping the names of messages in service. They're printed after those messages.

@@ -1,6 +1,6 @@
 # framepack
 
-Groups a haul truck's sensor values into periodic 64-bit CAN frames. It fills the spare bits of the messages in service, forms new frames for the rest, and then moves and swaps the new values to cut the traffic. It prints the total load, the receivers that need new software, and each frame's layout.
+Groups a haul truck's sensor values into periodic classic CAN frames. It fills the spare bits of the messages in service, forms new 8-byte frames for the rest, and then moves and swaps the new values to cut the traffic. It prints the total load, the receivers that need new software, and each frame's layout.
 
     stet build -o tmp/framepack
     tmp/framepack examples/haul.truck
@@ -37,10 +37,10 @@ This is examples/haul.truck:
 | `limit PERCENT%` | The highest acceptable load, from 0% to 100%, with up to two decimal places. Required. |
 | `identifier BITS` | The size of a CAN identifier: 11, or 29, which is the default. |
 | `value NAME SENDER WIDTH PERIOD RECEIVER...` | A value of 1 to 64 bits, and the longest period at which it may be sent, such as `12.5ms` or `1s`. Put `+` before a receiver that doesn't yet read a value that's in service. |
-| `message NAME SENDER PERIOD` | A message in service. Its `field` lines follow it. |
-| `field VALUE OFFSET` | A value that's in that message, starting at a bit from 0 to 63. A value that's in no message is new. |
+| `message NAME SENDER PERIOD [BYTES]` | A message in service, with 0 to 8 bytes of data, or 8 if that's left out. Its `field` lines follow it. |
+| `field VALUE OFFSET` | A value that's in that message, starting at a bit from 0 to 63. It has to end within the message's length. A value that's in no message is new. |
 
-Any bit that no field covers may be given to a new value. So list counters, checksums and reserved bits as values with no receivers. Names are made of ASCII letters, digits, `_`, `-` and `.`, and `#` begins a comment, even in the middle of a word. If you join files, see that each ends with a line break, or a comment on its last line will hide the next file's first statement.
+Any bit within a message's length that no field covers may be given to a new value. So list counters, checksums and reserved bits as values with no receivers. Names are made of ASCII letters, digits, `_`, `-` and `.`, and `#` begins a comment, even in the middle of a word. If you join files, see that each ends with a line break, or a comment on its last line will hide the next file's first statement.
 
 ## Output
 
@@ -65,7 +65,9 @@ Any bit that no field covers may be given to a new value. So list counters, chec
       bits 24-39  strut_left   needs 50ms    new
       bits 40-55  strut_right  needs 50ms    new
 
-The load counts each frame at its longest on the wire, which is 160 bits, or 135 with 11-bit identifiers.
+The heading of a message under 8 bytes gives its length, as in `AIR1 from brakes every 100ms, 2 bytes, load 0.40% (in service)`.
+
+The load counts each frame at its longest on the wire, which is 80 bits, or 55 with 11-bit identifiers, plus 10 for each byte.
 
 The search is a heuristic, so a better plan may exist, even when this one is rejected. The same input always gets the same plan. The search takes up to about two milliseconds for each new value, and senders are planned in parallel: 6,000 values from 12 senders take about two seconds on four cores.
 
@@ -81,9 +83,10 @@ The search is a heuristic, so a better plan may exist, even when this one is rej
 - **The packer's layout obeys the rules,** for every truck that's accepted:
   - Each value has one place, in a frame of its own sender that's sent at least as often as the value requires.
   - Each value in service has the same message and offset.
-  - Each message in service has the same name and sender, and isn't slowed. It's only sped up as far as a value that's in service in it requires.
-  - No two fields share a bit, none runs past the end of its frame, and no two frames share a name.
-- **A plan that's over the limit is never presented as acceptable.** The report begins with `ACCEPTABLE`, and a run that reads a truck exits with 0, only if the plan for that truck is within the load limit. Exit code 0 also means that the whole report was written, and only the report and `--help` go to standard output. A plan that's within the limit is never rejected, provided that its periods divide a week, as the usual ones do.
+  - Each message in service has the same name, sender and length, and isn't slowed. It's only sped up as far as a value that's in service in it requires.
+  - Each new frame has 8 bytes.
+  - No two fields share a bit, none runs past its frame's length, and no two frames share a name.
+- **A plan that's over the limit is never presented as acceptable.** The report begins with `ACCEPTABLE`, and a run that reads a truck exits with 0, only if the plan for that truck is within the load limit, with each frame counted at its own length. Exit code 0 also means that the whole report was written, and only the report and `--help` go to standard output. A plan that's within the limit is never rejected, provided that its periods divide a week, as the usual ones do.
 - **No plan is printed for a bitrate above 1,000,000.**
 - **The lists for new software are exact.** A receiver is listed with just those of its values that are new, or for which it's marked with `+`, and isn't listed if there are none. A sender is listed exactly when it has a new value, or a message that's sped up.
 - **Each step of the packer ends, and none panics,** unless a count overflows 64 bits. It took 15.3 million values from one sender, each with a frame of its own every microsecond, to do that. The command then exits with 101.
@@ -93,8 +96,8 @@ The search is a heuristic, so a better plan may exist, even when this one is rej
 **Only tested:**
 - That the input that's read is the file that you named, or else standard input.
 - That good input is accepted, that two statements on one line are refused, and what's said about bad input. The proof of reading moves a decimal point just as the code does, so it's the tests that show that `12.5ms` is 12,500 microseconds.
-- A frame's size on the wire, which the proofs about load take as given.
-- That the printed figures, layouts and lists match the plan. Tests read every part of the report back, for generated trucks that vary their bitrate, identifier, limit, periods, receivers and line ends. A script checks the layouts and the total load of a truck with 6,000 values.
+- The size on the wire of a frame of each length, which the proofs about load take as given.
+- That the printed figures, layouts and lists match the plan. Tests read every part of the report back, for generated trucks that vary their bitrate, identifier, limit, periods, message lengths, receivers and line ends. A script checks the layouts and the total load of a truck with 6,000 values.
 - The numbering of new frames, that they're no faster than they need be, and that whole bytes start on byte boundaries.
 - That nothing hangs or panics in the few lines of `pack` that join its steps, in the check or in writing the report.
 - How low the load is. The search matches an exhaustive one on 600 small problems, half of them among 100 gaps that are no help.

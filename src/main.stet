@@ -64,7 +64,8 @@ fn main() -> u8 {
     any read_text(_) returned text { plan.truck == parse_truck(text) }
   }
 
-  // No plan is printed for a bus that's faster than classic CAN can be.
+  // No plan is printed for a bus that's faster than classic CAN can be. Bitrate's range makes
+  // this true, and the claim stops that range from being widened.
   claim before present(plan) { plan.truck.bus.bitrate <= 1_000_000 }
 
   // Once it has tried to read a truck, only `present` can make it a success.
