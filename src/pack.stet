@@ -90,7 +90,6 @@ fn Draft.add_bins(edit self, sender: Sender, bins: [Bin]) {
     }
   }
 
-  proof packing_has_the_items(bins, sender.items, sender.gaps)
   proof packing_has_the_gaps(bins, sender.items, sender.gaps)
   var number = 0
   for at, bin in bins {

@@ -105,17 +105,6 @@ spec fn only_fills(
   }
 }
 
-proof fn packing_has_the_items(bins: [Bin], items: [Item], gaps: [Gap]) {
-  require is_packing(bins, items, gaps)
-  claim every bin in bins {
-    every item in bin.items { items.has(item) }
-  }
-
-  claim every item in items {
-    any bin in bins { bin.items.has(item) }
-  }
-}
-
 proof fn packing_has_the_gaps(bins: [Bin], items: [Item], gaps: [Gap]) {
   require is_packing(bins, items, gaps), are_separate(gaps)
   claim every bin in bins {

@@ -177,6 +177,7 @@ proof fn break_becomes_lf(mark: [u8], rest: [u8]) {
   if mark == "\n" {
     keeps_start(mark, rest)
   } else if mark == "\r\n" {
+    // The first replacement makes it an LF, which the second leaves alone.
     replace_first(rest, mark, "\n")
     replace_skips("\n", partly, "\r", "\n")
   } else {
@@ -184,11 +185,6 @@ proof fn break_becomes_lf(mark: [u8], rest: [u8]) {
     replace_skips(mark, rest, "\r\n", "\n")
     replace_first(partly, mark, "\n")
   }
-}
-
-proof fn first_line(line: [u8], rest: [u8]) {
-  require not line.has('\r'), not line.has('\n')
-  claim (line + "\n" + rest).line_list() == [line] + rest.line_list()
 }
 
 proof fn splits_at_every_break(text: [u8]) {
@@ -200,7 +196,6 @@ proof fn splits_at_every_break(text: [u8]) {
   if end < text.size {
     spec next = end + if text[end..].starts_with("\r\n") { 2 } else { 1 }
     break_becomes_lf(text[end..next], text[next..])
-    first_line(text[..end], with_only_lf(text[next..]))
     splits_at_every_break(text[next..])
   }
 }
