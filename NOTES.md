@@ -14,12 +14,18 @@ None.
 8. No two frames share a name.
 9. No plan is printed for a bitrate above 1,000,000.
 10. A message in service keeps its length, and no value, old or new, lies past its end.
+11. Given identifiers, a plan with a late frame is never presented as acceptable, and no delay is understated.
+12. No two frames share an identifier. A message keeps its own, and a new frame has one of its sender's free ones.
+13. A plan is never rejected for lateness if another choice of free identifiers would put all its frames on time.
 
 ## Other rules
 - A load that equals the limit is acceptable, if its periods divide a week.
 - Printed loads are rounded up to 0.01%, so the frames' figures may add up to a little more than the total.
 - A line ends with LF, CR LF or a lone CR. A vertical tab, U+0085, U+2028 or U+2029 is refused, even in a comment, since some editors show it as a line break. So is a form feed that has text on both sides.
-- Two statements on one line are refused. So that this can be told, a receiver can't be named like a period, such as `10ms`, or begin with a digit if an earlier one ends with `bitrate`, `identifier`, `value`, `message` or `field`.
+- Two statements on one line are refused. So that this can be told, a receiver can't be named like a period, such as `10ms`, or like an ID, or begin with a digit if an earlier one ends with `bitrate`, `identifier`, `value`, `message` or `field`.
+- A name is like an ID if it's `0x` and hex digits, however many, and with or without a `+` before it.
+- A `free` line may name a sender that has no new frame, or no value at all. Its identifiers still count as given.
+- If several senders have too few free identifiers, they're named on one line, in the order in which their frames would be printed.
 - A layout in service is refused as bad input if its fields overlap, run past the end of their message or belong to another sender, or if a value is in it twice.
 - A field is one run of bits. A value is never split, and spare bits on either side of a field in service aren't joined.
 - New values of whole bytes start on byte boundaries, unless their run of spare bits has neither end on one.
