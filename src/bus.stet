@@ -6,6 +6,7 @@
 pub const frame_bytes = 8  // The data in a full frame, as each new one is.
 pub const frame_bits = 8 * frame_bytes
 pub const max_bitrate = 1_000_000  // Classic CAN runs no faster.
+pub const max_id = 0x1FFF_FFFF
 
 const week_seconds = 7 * 24 * 60 * 60
 const week_micros = week_seconds * 1_000_000
@@ -14,21 +15,30 @@ pub type Period = Int where it >= 1                  // In microseconds.
 pub type Bitrate = Int where 1 <= it <= max_bitrate  // In bits per second.
 pub type Limit = Int where 0 <= it <= 10_000         // In hundredths of a percent.
 pub type Length = Int where 0 <= it <= frame_bytes   // In bytes of data.
+pub type Id = Int where 0 <= it <= max_id            // A CAN identifier. The lowest wins the bus.
 
 // A periodic message, which is either in service or planned.
-pub data Frame { name: Text, sender: Text, period: Period, length: Length = frame_bytes }
+pub data Frame {
+  name: Text,
+  sender: Text,
+  period: Period,
+  length: Length = frame_bytes,
+  id: Id? = none,
+}
 
 pub fn Frame.data_bits(self) -> Int { 8 * @length }
 
 // The two sizes of CAN identifier. `overhead_bits` is what a frame with no data takes on the cable.
-pub table Identifier | bits: u8 | overhead_bits: u8 {
-  standard           | 11       | 55
-  extended           | 29       | 80
+pub table Identifier | bits: u8 | overhead_bits: u8 | highest: Id | hex_digits: u8 {
+  standard           | 11       | 55                | 0x7FF       | 3
+  extended           | 29       | 80                | max_id      | 8
 }
 
 // The most that a frame can take on the cable, with its header, its checksum, the worst case of
 // stuff bits and the gap that follows it.
 pub fn Identifier.wire_bits(self, length: Length) -> Int { @overhead_bits + 10 * length }
+
+pub fn Identifier.text_of(self, id: Id) -> Text { "0x{id.hex(@hex_digits).upper_ascii()}" }
 
 pub data Bus { bitrate: Bitrate, identifier: Identifier, limit: Limit }
 

@@ -248,3 +248,16 @@ test "a bad length, or a field past a message's end, gets no plan" with scenario
       == refusal("line 5: brake_air runs past the end of AIR1")
   })
 }
+
+test "an identifier that's repeated or missing gets no plan" with scenarios {
+  with_tool(() => {
+    settings = "bitrate 250000\nlimit 10%\n"
+    repeated = "free struts 0xcf00400\nmessage EEC1 engine 20ms 0x0CF00400\n"
+    expect run_command("", input: settings + repeated)
+      == refusal("line 4: identifier 0x0CF00400 is already given on line 3")
+
+    missing = "message EEC1 engine 20ms 8\nmessage AIR1 brakes 100ms 2 0x18FEAE30\n"
+    expect run_command("", input: settings + missing)
+      == refusal("line 3: message EEC1 needs an identifier, since the file gives others")
+  })
+}

@@ -4,11 +4,11 @@ must only panic explicitly
 part proofs/parse
 
 import ./bus {
-  Bitrate, Bus, Frame, Identifier, Length, Limit, Period, frame_bits, frame_bytes, max_bitrate,
+  Bitrate, Bus, Frame, Id, Identifier, Length, Limit, Period, frame_bits, frame_bytes, max_bitrate,
 }
 import ./truck {
-  Offset, Place, Receiver, Truck, Value, Width, are_laid_out, field_mask, has_distinct_names,
-  marks_fields, unmarked_bits_are_clear,
+  FreeId, Offset, Place, Receiver, Truck, Value, Width, are_laid_out, field_mask,
+  has_distinct_names, marks_fields, unmarked_bits_are_clear,
 }
 
 // `line` is none if the mistake is that something is missing.
@@ -26,13 +26,15 @@ type Draft {
   limit: Limit? = none,
   values: Map<Text, Value> = Map(),
   messages: List<Frame> = [],
-  message_names: Set<Text> = Set(),
+  message_lines: Map<Text, Int> = Map(),  // By name.
   open_message: Size? = none,  // The message that a field on the next line would belong to.
   fields: List<FieldLine> = [],
+  free: List<FreeId> = [],
+  id_lines: Map<Id, Int> = Map(),  // Every identifier so far, whether it's free or a message's.
 }
   claim if @open_message is some(frame) { frame == @messages.size - 1 }
   claim has_distinct_names(@messages)
-  claim every message in @messages { @message_names.has(message.name) }
+  claim every message in @messages { @message_lines.has(message.name) }
   claim every name, value in @values { value.name == name and value.in_service is none }
 
 pub fn parse_truck(text: Str) -> Truck fails BadInput {
@@ -94,11 +96,15 @@ fn parse_lines(lines: [Text]) -> Truck fails BadInput {
   bitrate = draft.bitrate else fail BadInput { line: none, reason: "no bitrate is given" }
   limit = draft.limit else fail BadInput { line: none, reason: "no limit is given" }
 
+  identifier = draft.identifier else :extended
+  draft.check_ids(identifier)
+
   spec complete = draft
   parsed = Truck {
-    bus: Bus { bitrate, identifier: draft.identifier else :extended, limit },
+    bus: Bus { bitrate, identifier, limit },
     values: with_fields(draft.values, draft.fields, draft.messages),
     messages: draft.messages,
+    free: draft.free,
   }
 
   prove every i, line in lines {
@@ -152,18 +158,23 @@ fn Draft.add_statement(edit self, words: [Str], line: Int) {
         receivers: parse_receivers(words[5..]),
       }
     }
-    ["message", name, sender, period] | ["message", name, sender, period, _] => {
-      if @message_names.has(name) { fail Mistake { reason: "message {name} is listed twice" } }
-      @message_names.add(name)
-      @messages.push(Frame {
+    ["message", name, sender, period, ..] => {
+      (bytes, id) = length_and_id(words[4..])
+        else fail Mistake { reason: "expected {usage(words)}" }
+      if @message_lines.has(name) { fail Mistake { reason: "message {name} is listed twice" } }
+      message = Frame {
         name: parse_name(name),
         sender: parse_name(sender),
         period: parse_period(period),
-        length: if words.get(4) is some(bytes) { parse_length(bytes) } else { frame_bytes },
-      })
+        length: if bytes is some(word) { parse_length(word) } else { frame_bytes },
+        id: if id is some(word) { parse_new_id(word, line, edit @id_lines) } else { none },
+      }
 
+      @message_lines[name] = line
+      @messages.push(message)
       @open_message = @messages.size - 1
     }
+    ["free", sender, _, ..] => @add_free(parse_name(sender), words[2..], line)
     ["field", value, offset] => {
       frame = open_message else fail Mistake { reason: "a field has to follow its message" }
       @open_message = frame
@@ -174,15 +185,56 @@ fn Draft.add_statement(edit self, words: [Str], line: Int) {
   }
 }
 
+// Tells apart the words after a message's period, either of which may be left out.
+fn length_and_id(words: [Str]) -> (Str?, Str?)? {
+  match words {
+    [] => (none, none)
+    [id] if id.starts_with("0x") => (none, id)
+    [bytes] => (bytes, none)
+    [bytes, id] if id.starts_with("0x") => (bytes, id)
+    else => none
+  }
+}
+
+fn Draft.add_free(edit self, sender: Text, words: [Str], line: Int) {
+  for word in words {
+    id = parse_new_id(word, line, edit @id_lines)
+    @free.push(FreeId { sender, id })
+  }
+}
+
+// These rules depend on lines that may come later, so they're checked at the end.
+fn Draft.check_ids(self, identifier: Identifier) {
+  if @id_lines.is_empty() { return }
+  for message in @messages {
+    if message.id is none {
+      fail BadInput {
+        line: @message_lines.get(message.name) else panic("each message has a line"),
+        reason: "message {message.name} needs an identifier, since the file gives others",
+      }
+    }
+  }
+
+  for id, line in @id_lines {
+    if id > identifier.highest {
+      fail BadInput {
+        line,
+        reason: "{identifier.text_of(id)} needs more than {identifier.bits} bits",
+      }
+    }
+  }
+}
+
 fn usage(words: [Str]) -> Text {
   match words {
     ["bitrate", ..] => "bitrate BITS_PER_SECOND"
     ["identifier", ..] => "identifier BITS"
     ["limit", ..] => "limit PERCENT%"
     ["value", ..] => "value NAME SENDER WIDTH PERIOD RECEIVER..."
-    ["message", ..] => "message NAME SENDER PERIOD [BYTES]"
+    ["message", ..] => "message NAME SENDER PERIOD [BYTES] [ID]"
+    ["free", ..] => "free SENDER ID..."
     ["field", ..] => "field VALUE OFFSET"
-    else => "bitrate, identifier, limit, value, message or field"
+    else => "bitrate, identifier, limit, value, message, field or free"
   }
 }
 
@@ -275,8 +327,11 @@ fn parse_receivers(words: [Str]) -> List<Receiver> {
   var receivers = List<Receiver>(), seen = Set<Text>(), follows_keyword = false
   for word in words {
     // If a line break is lost, the next statement could otherwise pass for more receivers. Its
-    // period gives it away, or else a number after its keyword, which may be joined to a name.
-    if micros_in(word) is not none or (follows_keyword and word.get(0) is some('0'..='9')) {
+    // period or an ID gives it away, or else a number after its keyword, which may be joined to a
+    // name.
+    if micros_in(word) is not none
+        or is_like_id(word.trim_prefix("+"))
+        or (follows_keyword and word.get(0) is some('0'..='9')) {
       fail unexpected(word, "a receiver or a new line")
     }
 
@@ -290,7 +345,12 @@ fn parse_receivers(words: [Str]) -> List<Receiver> {
   receivers
 }
 
-// A limit needs no such test, since `%` can't be in a name.
+fn is_like_id(word: Str) -> Bool {
+  digits = word.strip_prefix("0x") else return false
+  not digits.is_empty() and digits.bytes.all(b => b.to_digit(16) is not none)
+}
+
+// A limit needs no such test, since `%` can't be in a name, and nor does `free`, which has an ID.
 fn ends_with_keyword(word: Str) -> Bool {
   ["bitrate", "identifier", "value", "message", "field"].any(keyword => word.ends_with(keyword))
 }
@@ -305,6 +365,19 @@ fn parse_identifier(word: Str) -> Identifier {
 
   Identifier.all.first_where(kind => word == "{kind.bits}") else fail unexpected(word, "11 or 29")
 }
+
+// Refuses an identifier that's in `lines` already, and otherwise adds it.
+fn parse_new_id(word: Str, line: Int, edit lines: Map<Id, Int>) -> Id {
+  id = id_in(word) else fail unexpected(word, "an identifier from 0x0 to 0x1FFFFFFF")
+  if lines.get(id) is some(first) {
+    fail Mistake { reason: "identifier {word} is already given on line {first}" }
+  }
+
+  lines[id] = line
+  id
+}
+
+fn id_in(word: Str) -> Id? { Id.of(try (try word.strip_prefix("0x")).parse_digits(16)) }
 
 fn parse_width(word: Str) -> Width {
   number_in(word, 1, frame_bits) else fail unexpected(word, "a width from 1 to 64 bits")

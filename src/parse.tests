@@ -118,9 +118,13 @@ test "a receiver may still be named by a number, or like a keyword" {
     == "nothing"
 }
 
-test "any two statements on one line are refused at that line" (generated: Sample, pick: u8) {
+test "any two statements on one line are refused at that line" (
+  generated: Sample,
+  pick: u8,
+  has_ids: Bool,
+) {
   style = Style { ..generated.style, line_ends: [:lf; 3] }
-  lines = Sample { ..generated, style }.text().lines().filter(line => not line.is_empty())
+  lines = Sample { ..generated, style }.text(has_ids).lines().filter(line => not line.is_empty())
   last = Int(pick) % lines.size
   start = lines[..last + 1].join("\n")
   for second in lines {
@@ -173,7 +177,7 @@ test "a mistake is reported with its line" {
   expect complaint("value air brakes 8")
     == "11: expected value NAME SENDER WIDTH PERIOD RECEIVER..."
   expect complaint("signal air")
-    == "11: expected bitrate, identifier, limit, value, message or field"
+    == "11: expected bitrate, identifier, limit, value, message, field or free"
   expect complaint("field oil 40") == "11: a field has to follow its message"
   expect complaint("value air brakes 8 1s dash, logger")
     == `11: expected a name made of ASCII letters, digits, _, - and ., but found "dash,"`
@@ -202,7 +206,7 @@ test "any other length is refused at its line" {
   expect complaint("message M engine 1s {word}")
     == `11: expected a length from 0 to 8 bytes, but found "` + word + `"`
   expect complaint("message M engine 1s 2 bytes")
-    == "11: expected message NAME SENDER PERIOD [BYTES]"
+    == "11: expected message NAME SENDER PERIOD [BYTES] [ID]"
 }
 
 test "a field that runs past its message's length is refused, and the message is named" {
@@ -219,4 +223,84 @@ test "so is one that starts past the end of any frame" {
 test "the bitrate and the limit have no default" {
   expect parse_truck("") fails BadInput { line: none, reason: "no bitrate is given" }
   expect parse_truck("bitrate 1") fails BadInput { line: none, reason: "no limit is given" }
+}
+
+const settings = "bitrate 250000\nlimit 10%\n"
+
+test "a message's identifier follows its length, or its period if it has none" {
+  (words, length) = each(("", 8), ("0", 0), ("2", 2))
+  (word, id) = each(("0x0", 0), ("0xcF00400", 0xCF0_0400), ("0x0000000000001FFFFFFF", 0x1FFF_FFFF))
+  expect parse_truck("{settings}message M engine 1s {words} {word}").messages
+    == [Frame { name: "M", sender: "engine", period: 1_000_000, length, id }]
+}
+
+test "lines of free identifiers add up" {
+  parsed = parse_truck("{settings}free struts 0x3 0x1\nfree hoist 0xa\nfree struts 0x2")
+  expect parsed.free.map(free => "{free.sender} {free.id}")
+    == ["struts 3", "struts 1", "hoist 10", "struts 2"]
+}
+
+test "anything else in place of an identifier is refused at its line" {
+  start = each("message M engine 1s", "message M engine 1s 2", "free engine", "free engine 0x1")
+  word = each(
+    "0x",
+    "0X10",
+    "10",
+    "0xG",
+    "0x+1",
+    "0x-1",
+    "+0x1",
+    "0x1_0",
+    "0x0x1",
+    "0x2,",
+    "0x20000000",
+    "0x10000000000000002",
+  )
+  expect refused_line("{settings}{start} {word}") == 3
+}
+
+test "a statement with too few or too many identifiers is refused" {
+  expect complaint(each("free", "free struts")) == "11: expected free SENDER ID..."
+  expect complaint("message M engine 1s {each("0x1 2", "2 0x1 0x2")}")
+    == "11: expected message NAME SENDER PERIOD [BYTES] [ID]"
+  expect refused_line("{settings}message M engine 1s 0x1 0x2") == 3
+}
+
+test "an identifier has to fit in 11 bits, wherever the file says so" {
+  start = each("message M engine 1s", "free engine 0x1")
+  expect refused_line("identifier 11\n{settings}{start} 0x7FF") is none
+  expect refused_line("identifier 11\n{settings}{start} 0x800") == 4
+  expect parse_truck("{settings}{start} 0x800\nidentifier 11") fails BadInput {
+    line: 3,
+    reason: "0x800 needs more than 11 bits",
+  }
+
+  expect refused_line("{settings}{start} 0x800\nidentifier 29") is none
+}
+
+test "an identifier that's given twice is refused at the later line, however it's spelled" {
+  (first, second) = (each("message A e 1s", "free e"), each("message B e 1s", "free e", "free f"))
+  expect parse_truck("{settings}{first} 0xab\n{second} 0x00AB") fails BadInput {
+    line: 4,
+    reason: "identifier 0x00AB is already given on line 3",
+  }
+
+  expect refused_line("{settings}free e 0x1 0x01") == 3
+}
+
+test "if a file has any identifier, the first message without one is refused" {
+  given = each("message M engine 1s 0x1", "free hoist 0x1")
+  expect complaint("message N engine 1s\n{given}")
+    == "4: message EEC1 needs an identifier, since the file gives others"
+  expect refused_line("{settings}{given}\nmessage A e 1s 2\nmessage B e 1s") == 4
+}
+
+test "a receiver can't be named like an identifier" {
+  word = each("0x1", "0xaB", "+0x1", "0x20000000", "0x10000000000000002")
+  expect complaint("value air brakes 8 1s dash {word}")
+    == `11: expected a receiver or a new line, but found "` + word + `"`
+}
+
+test "but it can have any other name that it could before" {
+  expect complaint("value air brakes 8 1s {each("0x", "0X1", "0x1g", "free 4wd")}") == "nothing"
 }

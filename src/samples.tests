@@ -118,7 +118,8 @@ pub fn Sample.listed(self) -> List<Listed> {
   listed
 }
 
-pub fn Sample.text(self) -> Text {
+// With identifiers, the messages have the odd ones, and each sender has enough even ones.
+pub fn Sample.text(self, has_ids: Bool = false) -> Text {
   listed = @listed()
   settings: List<Text> = [
     "bitrate {@bitrate.bits_per_second()}",
@@ -130,11 +131,20 @@ pub fn Sample.text(self) -> Text {
   var messages = List<Text>()
   for index, message in @messages {
     start = "message {@message_name(index)} {message.sender} {@style.period(message.period)}"
-    messages.push(if message.stated_length is some(length) { "{start} {length}" } else { start })
+    length = if message.stated_length is some(bytes) { " {bytes}" } else { "" }
+    id = if has_ids { " 0x{(2 * index + 1).hex(1)}" } else { "" }
+    messages.push(start + length + id)
     for entry in listed {
       if entry.in_service is some((frame, offset)) and frame == index {
         messages.push("  field {entry.name} {offset}")
       }
+    }
+  }
+
+  if has_ids {
+    messages.push("free hoist 0x0")
+    for index, entry in listed {
+      messages.push("free {entry.value.sender} 0x{(2 * index + 2).hex(1)}")
     }
   }
 

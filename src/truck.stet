@@ -1,5 +1,5 @@
 // What the engineers know about a truck: its bus, its values and the messages in service.
-import ./bus { Bus, Frame, Length, Period, frame_bits, frame_bytes }
+import ./bus { Bus, Frame, Id, Length, Period, frame_bits, frame_bytes }
 
 pub type Width = Int where 1 <= it <= frame_bits
 pub type Offset = Int where 0 <= it < frame_bits
@@ -19,7 +19,10 @@ pub data Value {
   in_service: Place? = none,  // Its place among the truck's messages, or none if it's new.
 }
 
-pub data Truck { bus: Bus, values: List<Value>, messages: List<Frame> }
+// An identifier that this sender's new frames may take.
+pub data FreeId { sender: Text, id: Id }
+
+pub data Truck { bus: Bus, values: List<Value>, messages: List<Frame>, free: List<FreeId> = [] }
 
 // The layout in service obeys the rules, apart from periods, which a plan can mend.
 pub spec fn Truck.is_consistent(self) -> Bool {
