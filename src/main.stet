@@ -4,9 +4,10 @@
 import cli
 import io
 import system
+import ./ids { choose_ids }
 import ./pack { pack }
 import ./parse { parse_truck }
-import ./plan { Plan, obeys_rules }
+import ./plan { Plan, obeys_id_rules, obeys_rules }
 import ./report { report }
 
 // Packs a truck's sensor values into periodic CAN frames. It reads FILE, or standard input. It
@@ -35,8 +36,12 @@ fn make_plan(text: Str) -> Plan {
     fail Failure.bad_input(if e.line is some(line) { "line {line}: {e.reason}" } else { e.reason })
   }
 
-  layout = pack(truck)
-  prove obeys_rules(truck, layout)  // So the check is only a second line of defense.
+  layout = choose_ids(truck, pack(truck)) catch e {
+    fail Failure.bad_input(e.shortages.map(shortage => shortage.message()).join("; "))
+  }
+
+  // So the check is only a second line of defense.
+  prove obeys_rules(truck, layout) and obeys_id_rules(truck, layout.frames)
   Plan.checked(truck, layout) else panic("the packer proposed a layout that breaks a rule")
 }
 

@@ -261,3 +261,20 @@ test "an identifier that's repeated or missing gets no plan" with scenarios {
       == refusal("line 3: message EEC1 needs an identifier, since the file gives others")
   })
 }
+
+test "each sender with too few identifiers is named, and there's no plan" with scenarios {
+  with_tool(() => {
+    truck = """
+      bitrate 250000
+      limit 10%
+      value strut_left struts 64 50ms logger
+      value strut_right struts 64 50ms logger
+      free struts 0x18FF0047
+      free hoist 0x18FF0048
+      """
+    expect run_command("", input: truck) == refusal("struts needs 2 free identifiers, but has 1")
+    expect run_command("", input: "{truck}\nvalue door cab 1 1s") == refusal(
+      "struts needs 2 free identifiers, but has 1; cab needs 1 free identifier, but has 0"
+    )
+  })
+}

@@ -1,13 +1,13 @@
 // The rules that every plan obeys. The packer only proposes a layout, and the check here decides.
-import ./bus { Frame, Period, all_divide_week, frame_bits, frame_bytes }
-import ./truck { Place, Truck, Value, field_mask, has_distinct_names }
+import ./bus { Frame, Id, Period, all_divide_week, frame_bits, frame_bytes }
+import ./truck { FreeId, Place, Truck, Value, field_mask, has_distinct_ids, has_distinct_names }
 
 // The frames begin with the truck's messages, in their order, and `places[i]` is for value i.
 pub data Layout { frames: List<Frame>, places: List<Place> }
 
 // A layout that has passed the check. Nothing else can be reported.
 pub type Plan { pub readonly truck: Truck, pub readonly layout: Layout }
-  claim obeys_rules(@truck, @layout)
+  claim obeys_rules(@truck, @layout) and obeys_id_rules(@truck, @layout.frames)
 
 pub spec fn obeys_rules(truck: Truck, layout: Layout) -> Bool {
   carries_every_value(truck.values, layout)
@@ -34,6 +34,7 @@ pub spec fn keeps_messages(messages: [Frame], frames: [Frame]) -> Bool {
     frames[i].name == message.name
       and frames[i].sender == message.sender
       and frames[i].length == message.length
+      and frames[i].id == message.id
       and frames[i].period <= message.period
   }
 }
@@ -71,9 +72,23 @@ spec fn covers(value: Value, place: Place, bit: Int) -> Bool {
   place.offset <= bit < place.offset + value.width
 }
 
+// These are kept apart from the rest, since identifiers are chosen once the layout is settled.
+pub spec fn obeys_id_rules(truck: Truck, frames: [Frame]) -> Bool {
+  has_distinct_ids(frames) and every i, frame in frames {
+    (frame.id is not none) == truck.has_ids()
+      and (i < truck.messages.size or has_free_id(frame, truck.free))
+  }
+}
+
+// If the frame has an identifier, it's one that its sender has free.
+pub spec fn has_free_id(frame: Frame, free: [FreeId]) -> Bool {
+  if frame.id is some(id) { free.has(FreeId { sender: frame.sender, id }) }
+}
+
 // Returns none if the layout breaks a rule. Its load is a separate matter.
 pub fn Plan.checked(take truck: Truck, take layout: Layout) -> Plan? {
-  claim (result is not none) == obeys_rules(old truck, old layout)
+  claim (result is not none)
+    == (obeys_rules(old truck, old layout) and obeys_id_rules(old truck, old layout.frames))
   claim if result is some(plan) { plan.truck == old truck and plan.layout == old layout }
 
   if layout.places.size != truck.values.size { return none }
@@ -83,6 +98,7 @@ pub fn Plan.checked(take truck: Truck, take layout: Layout) -> Plan? {
     frame = layout.frames[i]
     if frame.name != message.name or frame.sender != message.sender { return none }
     if frame.length != message.length or frame.period > message.period { return none }
+    if frame.id != message.id { return none }
   }
 
   for i in truck.messages.size..layout.frames.size {
@@ -100,6 +116,7 @@ pub fn Plan.checked(take truck: Truck, take layout: Layout) -> Plan? {
   if not are_periods_needed(truck, layout.frames) { return none }
   if not are_names_distinct(layout.frames) { return none }
   if not are_apart(truck.values, layout.places, layout.frames.size) { return none }
+  if not are_ids_allowed(truck, layout.frames) { return none }
   Plan { truck, layout }
 }
 
@@ -134,6 +151,29 @@ fn are_names_distinct(frames: [Frame]) -> Bool {
 
     if names.has(frame.name) { return false }
     names.add(frame.name)
+  }
+
+  true
+}
+
+fn are_ids_allowed(truck: Truck, frames: [Frame]) -> Bool {
+  claim result == obeys_id_rules(truck, frames)
+
+  free = Set.of(truck.free)
+  var used = Set<Id>()
+  for at, frame in frames {
+    invariant every id: Id {
+      used.has(id) == any j in 0..at { frames[j].id == id }
+    }
+
+    if (frame.id is not none) != truck.has_ids() { return false }
+    id = frame.id else continue
+    if used.has(id) { return false }
+    if at >= truck.messages.size and not free.has(FreeId { sender: frame.sender, id }) {
+      return false
+    }
+
+    used.add(id)
   }
 
   true

@@ -106,3 +106,32 @@ test "a load that's over the limit by a hair isn't acceptable" {
   expect plan.load() == 391
   expect plan.is_acceptable() == is_acceptable
 }
+
+test "a message keeps its identifier, and a new frame has one that its sender has free" {
+  var truck = sample_truck(), layout = sample_layout()
+  truck.messages[0].id = 1
+  truck.messages[1].id = 2
+  truck.free = [FreeId { sender: "brakes", id: 3 }, FreeId { sender: "engine", id: 4 }]
+  for edit frame in layout.frames {
+    id = each(0..=4)
+    frame.id = if id == 0 { none } else { id }
+  }
+
+  expect (Plan.checked(truck, layout) is not none)
+    == (layout.frames.map(frame => frame.id else 0) == [1, 2, 3])
+}
+
+test "no two frames share an identifier" {
+  var truck = sample_truck(), layout = sample_layout()
+  layout.frames.push(Frame { name: "other", sender: "brakes", period: 20_000 })
+  for i, edit frame in layout.frames { frame.id = i }
+  for i, edit message in truck.messages { message.id = i }
+  truck.free = List.filled_by(4, id => FreeId { sender: "brakes", id })
+  last = Id(each(0..=3))
+  layout.frames[3].id = last
+  expect (Plan.checked(truck, layout) is not none) == (last == 3)
+}
+
+test "a truck that gives no identifiers gets none" {
+  expect not passes_after((edit layout) => { layout.frames[each(0, 1, 2)].id = 1 })
+}

@@ -62,8 +62,9 @@ fn heading(plan: Plan, frame: Frame, message: Frame?) -> Text {
     ""
   }
 
+  id = if frame.id is some(id) { ", id {plan.truck.bus.identifier.text_of(id)}" } else { "" }
   load = percent(plan.truck.bus.load([frame]))
-  "{frame.name} from {frame.sender} every {millis(frame.period)}{length}, load {load} ({status})"
+  "{frame.name} from {frame.sender} every {millis(frame.period)}{length}{id}, load {load} ({status})"
 }
 
 fn field_row(value: Value, offset: Offset) -> List<Text> {

@@ -202,3 +202,10 @@ test "a heading gives a length that's under 8 bytes" {
   plan = Plan.checked(parsed, pack(parsed)) else panic("the layout breaks a rule")
   expect report(plan).contains("\nM from engine every 100ms, {shown}load ")
 }
+
+test "a heading gives an identifier in eight upper-case digits, or three" {
+  (bits, shown) = each((29, "0x000000AB"), (11, "0x0AB"))
+  parsed = parse_truck("bitrate 250000\nlimit 5%\nidentifier {bits}\nmessage M engine 1s 2 0xab")
+  plan = Plan.checked(parsed, pack(parsed)) else panic("the layout breaks a rule")
+  expect report(plan).contains("\nM from engine every 1000ms, 2 bytes, id {shown}, ")
+}

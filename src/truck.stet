@@ -24,6 +24,9 @@ pub data FreeId { sender: Text, id: Id }
 
 pub data Truck { bus: Bus, values: List<Value>, messages: List<Frame>, free: List<FreeId> = [] }
 
+// Either every message has an identifier, or the truck gives none at all.
+pub fn Truck.has_ids(self) -> Bool { not @free.is_empty() or @messages.first()?.id is not none }
+
 // The layout in service obeys the rules, apart from periods, which a plan can mend.
 pub spec fn Truck.is_consistent(self) -> Bool {
   has_distinct_names(@messages) and are_laid_out(@values, @messages)
@@ -101,6 +104,12 @@ pub proof fn unmarked_bits_are_clear(taken: [u64], values: [Value], start: Place
 pub spec fn has_distinct_names(frames: [Frame]) -> Bool {
   every i in 0..frames.size {
     every j in 0..i { frames[i].name != frames[j].name }
+  }
+}
+
+pub spec fn has_distinct_ids(frames: [Frame]) -> Bool {
+  every i in 0..frames.size {
+    every j in 0..i { frames[i].id is none or frames[i].id != frames[j].id }
   }
 }
 
