@@ -11,8 +11,8 @@ import ./plan { Plan, obeys_id_rules, obeys_rules }
 import ./report { report }
 
 // Packs a truck's sensor values into periodic CAN frames. It reads FILE, or standard input. It
-// exits with 0 for an acceptable plan, 1 for one over the load limit, 2 for bad input, and 3 if
-// the plan couldn't be written.
+// exits with 0 for an acceptable plan, 1 for one that's over the load limit or has a late frame, 2
+// for bad input or too few free identifiers, and 3 if the plan couldn't be written.
 data Options { file: cli.File? }
 
 Options is cli.Cli { file as "FILE" }

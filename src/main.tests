@@ -278,3 +278,81 @@ test "each sender with too few identifiers is named, and there's no plan" with s
     )
   })
 }
+
+test "a frame that takes exactly its period is on time" with scenarios {
+  with_tool(() => {
+    truck = """
+      bitrate 250000
+      identifier 11
+      limit 75%
+      message B gearbox 2.16ms 0x1
+      message A engine 1.08ms 0x0
+      """
+    expect run_command("", input: truck) == CommandResult {
+      stdout: """
+        ACCEPTABLE: the bus load is 75.00%, within the limit of 75.00%.
+        Frames that can be late: (none)
+
+        Receivers that need new software: (none)
+        Senders that need new software: (none)
+
+        B from gearbox every 2.16ms, id 0x001, delay 2.16ms, load 25.00% (in service)
+
+        A from engine every 1.08ms, id 0x000, delay 1.08ms, load 50.00% (in service)
+
+        """,
+    }
+  })
+}
+
+test "late frames are listed for a plan that's over the limit too" with scenarios {
+  with_tool(() => {
+    truck = """
+      bitrate 250000
+      limit 50%
+      value service_hours struts 32 604800s fleet
+      message FLOOD engine 0.64ms 0x100
+      free struts 0x300 0x200
+      """
+    expect run_command("", input: truck) == CommandResult {
+      exit_code: 1,
+      stdout: """
+        REJECTED: the bus load is 100.01%, over the limit of 50.00%. Don't install this plan.
+        Frames that can be late: FLOOD struts.1
+
+        Receivers that need new software:
+          fleet, to read service_hours
+        Senders that need new software: struts
+
+        FLOOD from engine every 0.64ms, id 0x00000100, late, load 100.00% (in service)
+
+        struts.1 from struts every 604800000ms, id 0x00000200, late, load 0.01% (new)
+          bits 0-31  service_hours  needs 604800000ms  new
+
+        """,
+    }
+  })
+}
+
+test "a late frame rejects a plan whose load is within the limit" with scenarios {
+  with_tool(() => {
+    var truck = "bitrate 250000\nlimit 10%\nmessage FAST engine 10ms 0x100\n"
+    for i in 0..14 { truck.add("message M{i} gearbox 1s 0x{i}\n") }
+
+    outcome = run_command("", input: truck)
+    expect outcome.exit_code == 1
+    expect outcome.stdout.lines()[..3] == [
+      "REJECTED: the bus load is 7.30%, within the limit of 10.00%, but a frame can be late. "
+        + "Don't install this plan.",
+      "Frames that can be late: FAST",
+      "",
+    ]
+  })
+}
+
+test "a free identifier alone is enough to get the list of late frames" with scenarios {
+  with_tool(() => {
+    expect run_command("", input: "bitrate 1\nlimit 0%\nfree hoist 0x0").stdout.lines()[1]
+      == "Frames that can be late: (none)"
+  })
+}

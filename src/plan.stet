@@ -1,12 +1,17 @@
 // The rules that every plan obeys. The packer only proposes a layout, and the check here decides.
 import ./bus { Frame, Id, Period, all_divide_week, frame_bits, frame_bytes }
+import ./timing { Delay, delays_of }
 import ./truck { FreeId, Place, Truck, Value, field_mask, has_distinct_ids, has_distinct_names }
 
 // The frames begin with the truck's messages, in their order, and `places[i]` is for value i.
 pub data Layout { frames: List<Frame>, places: List<Place> }
 
 // A layout that has passed the check. Nothing else can be reported.
-pub type Plan { pub readonly truck: Truck, pub readonly layout: Layout }
+pub type Plan {
+  pub readonly truck: Truck,
+  pub readonly layout: Layout,
+  pub readonly delays: List<Delay>,  // One for each frame, or none if there are no identifiers.
+}
   claim obeys_rules(@truck, @layout) and obeys_id_rules(@truck, @layout.frames)
 
 pub spec fn obeys_rules(truck: Truck, layout: Layout) -> Bool {
@@ -85,7 +90,7 @@ pub spec fn has_free_id(frame: Frame, free: [FreeId]) -> Bool {
   if frame.id is some(id) { free.has(FreeId { sender: frame.sender, id }) }
 }
 
-// Returns none if the layout breaks a rule. Its load is a separate matter.
+// Returns none if the layout breaks a rule. Its load and its delays are a separate matter.
 pub fn Plan.checked(take truck: Truck, take layout: Layout) -> Plan? {
   claim (result is not none)
     == (obeys_rules(old truck, old layout) and obeys_id_rules(old truck, old layout.frames))
@@ -117,7 +122,9 @@ pub fn Plan.checked(take truck: Truck, take layout: Layout) -> Plan? {
   if not are_names_distinct(layout.frames) { return none }
   if not are_apart(truck.values, layout.places, layout.frames.size) { return none }
   if not are_ids_allowed(truck, layout.frames) { return none }
-  Plan { truck, layout }
+
+  delays = if truck.has_ids() { delays_of(truck.bus, layout.frames) } else { [] }
+  Plan { truck, layout, delays }
 }
 
 fn are_periods_needed(truck: Truck, frames: [Frame]) -> Bool {
@@ -212,7 +219,9 @@ pub fn Plan.load(self) -> i128 {
   @truck.bus.load(@layout.frames)
 }
 
-pub fn Plan.is_acceptable(self) -> Bool {
+pub fn Plan.is_acceptable(self) -> Bool { @is_load_acceptable() and not @delays.has(:late) }
+
+pub fn Plan.is_load_acceptable(self) -> Bool {
   claim if result { @stays_within_limit() }
   claim if all_divide_week(@layout.frames) and @stays_within_limit() { result }
 

@@ -1,7 +1,8 @@
 // Writes a plan out for an engineer: the verdict, who needs new software, and each frame's layout.
 import unicode
-import ./bus { Frame, Period, frame_bytes }
+import ./bus { Period, frame_bytes }
 import ./plan { Plan }
+import ./timing { Delay }
 import ./truck { Offset, Value }
 import ./updates { receivers_to_update, senders_to_update }
 
@@ -9,7 +10,7 @@ pub fn report(plan: Plan) -> Text {
   claim if result.starts_with("ACCEPTABLE") { plan.stays_within_limit() }
   claim result.starts_with(if plan.is_acceptable() { "ACCEPTABLE" } else { "REJECTED" })
 
-  "{verdict(plan)}\n\n{software(plan)}{layouts(plan)}"
+  "{verdict(plan)}\n{late_frames(plan)}\n{software(plan)}{layouts(plan)}"
 }
 
 fn verdict(plan: Plan) -> Text {
@@ -17,9 +18,23 @@ fn verdict(plan: Plan) -> Text {
   limit = percent(plan.truck.bus.limit)
   if plan.is_acceptable() {
     "ACCEPTABLE: the bus load is {load}, within the limit of {limit}."
+  } else if plan.is_load_acceptable() {
+    "REJECTED: the bus load is {load}, within the limit of {limit}, but a frame can be late. "
+      + "Don't install this plan."
   } else {
     "REJECTED: the bus load is {load}, over the limit of {limit}. Don't install this plan."
   }
+}
+
+fn late_frames(plan: Plan) -> Text {
+  if not plan.truck.has_ids() { return "" }
+
+  var names = List<Text>()
+  for index, frame in plan.layout.frames {
+    if plan.delays[index] == :late { names.push(frame.name) }
+  }
+
+  "Frames that can be late: {if names.is_empty() { "(none)" } else { names.join(" ") }}\n"
 }
 
 fn software(plan: Plan) -> Text {
@@ -38,8 +53,8 @@ fn layouts(plan: Plan) -> Text {
   for index, place in plan.layout.places { contents[place.frame].push(index) }
 
   var text = ""
-  for index, frame in plan.layout.frames {
-    text.add("\n{heading(plan, frame, plan.truck.messages.get(index))}\n")
+  for index in 0..plan.layout.frames.size {
+    text.add("\n{heading(plan, index)}\n")
     rows = contents[index]
       .sorted_by(value => plan.layout.places[value].offset)
       .map(value => field_row(plan.truck.values[value], plan.layout.places[value].offset))
@@ -49,8 +64,9 @@ fn layouts(plan: Plan) -> Text {
   text
 }
 
-fn heading(plan: Plan, frame: Frame, message: Frame?) -> Text {
-  status = match message {
+fn heading(plan: Plan, index: Size) -> Text {
+  frame = plan.layout.frames[index]
+  status = match plan.truck.messages.get(index) {
     none => "new"
     some(before) if before.period == frame.period => "in service"
     some(before) => "in service, sped up from {millis(before.period)}"
@@ -62,9 +78,21 @@ fn heading(plan: Plan, frame: Frame, message: Frame?) -> Text {
     ""
   }
 
-  id = if frame.id is some(id) { ", id {plan.truck.bus.identifier.text_of(id)}" } else { "" }
+  timing = if frame.id is some(id) {
+    ", id {plan.truck.bus.identifier.text_of(id)}, {delay_text(plan.delays[index])}"
+  } else {
+    ""
+  }
+
   load = percent(plan.truck.bus.load([frame]))
-  "{frame.name} from {frame.sender} every {millis(frame.period)}{length}{id}, load {load} ({status})"
+  "{frame.name} from {frame.sender} every {millis(frame.period)}{length}{timing}, load {load} ({status})"
+}
+
+fn delay_text(delay: Delay) -> Text {
+  match delay {
+    :micros(micros) => "delay {millis(micros)}"
+    :late => "late"
+  }
 }
 
 fn field_row(value: Value, offset: Offset) -> List<Text> {

@@ -1,5 +1,8 @@
 // These tests read the printed plan as an engineer would, and judge it by the spec's rules. They
 // go by the generated sample, and use none of the program's own checks.
+import random
+import ./buses { draw_bus }
+import ./ids { choose_ids }
 import ./pack { pack }
 import ./parse { parse_truck }
 import ./plan { Layout }
@@ -208,4 +211,32 @@ test "a heading gives an identifier in eight upper-case digits, or three" {
   parsed = parse_truck("bitrate 250000\nlimit 5%\nidentifier {bits}\nmessage M engine 1s 2 0xab")
   plan = Plan.checked(parsed, pack(parsed)) else panic("the layout breaks a rule")
   expect report(plan).contains("\nM from engine every 1000ms, 2 bytes, id {shown}, ")
+}
+
+test "the delays, the late frames and the verdict follow from the printed identifiers" (seed: u64) {
+  var rng = random.new(seed)
+  bus = draw_bus(edit rng)
+  parsed = parse_truck(bus.text())
+  plan = Plan.checked(parsed, choose_ids(parsed, pack(parsed))) else panic("it breaks a rule")
+  lines = report(plan).lines()
+  headings = lines.filter(line => line.contains(" from ")).map(line => line.split_text(", ").list())
+  ids = headings.map(parts => {
+    digits = parts.filter_map(part => part.strip_prefix("id 0x"))[0]
+    digits.parse_digits(16) else panic("expected hex digits")
+  })
+
+  frames = bus.frames_with(ids[bus.messages.size..])
+  expect ids == frames.map(frame => frame.id)
+  for index, frame in frames {
+    expect headings[index][0] == "{frame.name} from {frame.sender} every {in_millis(frame.period)}"
+    expect headings[index][if frame.length < 8 { 3 } else { 2 }]
+      == if bus.delay(frames, frame) is some(delay) { "delay {in_millis(delay)}" } else { "late" }
+  }
+
+  late = frames.filter(frame => bus.delay(frames, frame) is none).map(frame => frame.name)
+  expect lines[1]
+    == "Frames that can be late: {if late.is_empty() { "(none)" } else { late.join(" ") }}"
+  is_within = plan.load() <= 10_000
+  expect lines[0].starts_with("ACCEPTABLE") == (is_within and late.is_empty())
+  expect lines[0].contains("but a frame can be late") == (is_within and not late.is_empty())
 }
