@@ -55,7 +55,7 @@ pub fn draw_bus(edit rng: random.Rng) -> SmallBus {
       })
     }
 
-    for _ in 0..periods.size + rng.below(4) { bus.free.push((sender, ids.remove(0))) }
+    for _ in 0..periods.size + rng.below(6) { bus.free.push((sender, ids.remove(0))) }
   }
 
   bus.free.push(("cab", ids.remove(0)))

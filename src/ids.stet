@@ -1,6 +1,7 @@
 // Chooses the new frames' identifiers, from those that their senders have free.
 import ./bus { Frame }
 import ./plan { Layout }
+import ./timing { Traffic, longest_wait, rank }
 import ./truck { Truck }
 
 pub data Shortage { sender: Text, needed: Int, free: Int }
@@ -14,7 +15,43 @@ pub fn choose_ids(truck: Truck, take layout: Layout) -> Layout {
     fail TooFewIds { shortages: shortages(lowest[truck.messages.size..]) }
   }
 
-  Layout { frames: lowest, places: layout.places }
+  Layout { frames: with_highest_ids(truck, layout.frames) else lowest, places: layout.places }
+}
+
+// Returns none if every choice leaves a new frame late.
+//
+// It goes down through the free identifiers, and gives each to its sender's last frame that has
+// none, unless that frame would be late there. The frames that still have none will all end up
+// below it, so its wait is already known, and no other choice could make it shorter.
+fn with_highest_ids(truck: Truck, take frames: List<Frame>) -> List<Frame>? {
+  var messages = List.filled_by(truck.messages.size, i => i).sorted_by(i => rank(frames[i]))
+  var waiting = Map<Text, List<Size>>()
+  for index in truck.messages.size..frames.size {
+    waiting.get_or_insert(frames[index].sender, []).push(index)
+  }
+
+  // The frame that's being tried is left in, to stand for the one that may have just begun. It has
+  // 8 bytes too, and counts only once in any wait that leaves it on time. So one search does for
+  // every sender, until a frame is removed.
+  var ahead = Traffic(truck.bus, blocking: 0)
+  for frame in frames { ahead.add(frame) }
+
+  for free in truck.free.sorted_by(free => -free.id) {
+    while messages.last() is some(index) and rank(frames[index]) > free.id {
+      ahead.remove(frames[index])
+      _ = messages.pop()
+    }
+
+    edit own = waiting.get(free.sender) else continue
+    index = own.last() else continue
+    if ahead.clears_within(longest_wait(truck.bus, frames[index])) {
+      ahead.remove(frames[index])
+      frames[index].id = free.id
+      _ = own.pop()
+    }
+  }
+
+  if frames.any(frame => frame.id is none) { none } else { frames }
 }
 
 // If a sender runs out, its remaining frames are left with none.

@@ -1,3 +1,5 @@
+import random
+import ./buses { SmallBus, draw_bus }
 import ./pack { pack }
 import ./parse { parse_truck }
 import ./plan { Plan }
@@ -37,4 +39,78 @@ test "identifiers change nothing else in a layout" (sample: Sample) {
   expect Plan.checked(truck, layout) is not none
   expect Layout { ..layout, frames: layout.frames.map(frame => Frame { ..frame, id: none }) }
     == pack(parse_truck(sample.text()))
+}
+
+test "if one new frame has to be late, every sender uses its lowest identifiers" {
+  (period, expected) =
+    each(("1.28ms", "struts.1 3, hoist.1 4"), ("1.279ms", "struts.1 1, hoist.1 2"))
+  values = "value a struts 8 {period}\nvalue b hoist 8 1s"
+  expect chosen("{values}\nfree struts 0x1 0x3\nfree hoist 0x2 0x4").join(", ") == expected
+}
+
+fn chosen_for(bus: SmallBus) -> List<Int> {
+  truck = parse_truck(bus.text())
+  choose_ids(truck, pack(truck)).frames[bus.messages.size..].map(frame => rank(frame))
+}
+
+// Every way to give each new frame a different free identifier of its sender's, in any order.
+fn all_choices(bus: SmallBus) -> List<List<Int>> {
+  var choices: List<List<Int>> = [[]]
+  for frame in bus.new_frames {
+    own = bus.free.filter(free => free.0 == frame.sender).map(free => free.1)
+    choices = choices.flat_map(start => own.filter(id => not start.has(id)).map(id => start + [id]))
+  }
+
+  choices
+}
+
+fn is_rising(bus: SmallBus, ids: [Int]) -> Bool {
+  for i in 1..ids.size {
+    if bus.new_frames[i - 1].sender == bus.new_frames[i].sender and ids[i - 1] > ids[i] {
+      return false
+    }
+  }
+
+  true
+}
+
+// Whether the frames from `first` on are all on time.
+fn are_on_time(bus: SmallBus, ids: [Int], first: Int) -> Bool {
+  frames = bus.frames_with(ids)
+  frames[first..].all(frame => bus.delay(frames, frame) is not none)
+}
+
+test "the choice is the highest that leaves no new frame late, or else the lowest" (seed: u64) {
+  var rng = random.new(seed)
+  for _ in 0..5 {
+    bus = draw_bus(edit rng)
+    rising = all_choices(bus).filter(ids => is_rising(bus, ids))
+    timely = rising.filter(ids => are_on_time(bus, ids, bus.messages.size))
+    for i, id in chosen_for(bus) {
+      expect id == (timely.map(ids => ids[i]).max() else rising.map(ids => ids[i]).min())
+    }
+  }
+}
+
+test "no frame is left late if any choice, even one out of order, would have none" (seed: u64) {
+  var rng = random.new(seed)
+  for _ in 0..5 {
+    bus = draw_bus(edit rng)
+    expect are_on_time(bus, chosen_for(bus), 0)
+      == all_choices(bus).any(ids => are_on_time(bus, ids, 0))
+  }
+}
+
+test "the drawn buses often call for each kind of choice" {
+  var rng = random.new(1), highest = 0, between = 0, lowest = 0
+  for _ in 0..200 {
+    bus = draw_bus(edit rng)
+    rising = all_choices(bus).filter(ids => is_rising(bus, ids))
+    ids = chosen_for(bus)
+    highest += Int(ids == rising.max() and ids != rising.min())
+    between += Int(ids != rising.max() and ids != rising.min())
+    lowest += Int(ids != rising.max() and ids == rising.min())
+  }
+
+  expect min(highest, min(between, lowest)) >= 20
 }

@@ -356,3 +356,125 @@ test "a free identifier alone is enough to get the list of late frames" with sce
       == "Frames that can be late: (none)"
   })
 }
+
+test "a new frame takes its sender's highest identifier, if it's on time there" with scenarios {
+  with_tool(() => {
+    truck = """
+      bitrate 250000
+      limit 10%
+      value engine_speed engine 16 20ms dash
+      value brake_air brakes 16 100ms dash
+      value oil_pressure engine 12 100ms dash
+      value strut_left struts 16 50ms logger
+      message EEC1 engine 20ms 0xcf00400
+        field engine_speed 24
+      message AIR1 brakes 100ms 2 0x18FEAE30
+        field brake_air 0
+      free struts 0x18FF0147 0x0CFF0047
+      free struts 0x18FF0047
+      free hoist 0x1FFFFFFF
+      """
+    expect run_command("", input: truck) == CommandResult {
+      stdout: """
+        ACCEPTABLE: the bus load is 4.88%, within the limit of 10.00%.
+        Frames that can be late: (none)
+
+        Receivers that need new software:
+          dash, to read oil_pressure
+          logger, to read strut_left
+        Senders that need new software: engine struts
+
+        EEC1 from engine every 20ms, id 0x0CF00400, delay 1.28ms, load 3.20% (in service)
+          bits 24-39  engine_speed  needs 20ms   in service
+          bits 40-51  oil_pressure  needs 100ms  new
+
+        AIR1 from brakes every 100ms, 2 bytes, id 0x18FEAE30, delay 1.68ms, load 0.40% (in service)
+          bits 0-15  brake_air  needs 100ms  in service
+
+        struts.1 from struts every 50ms, id 0x18FF0147, delay 2.32ms, load 1.28% (new)
+          bits 0-15  strut_left  needs 50ms  new
+
+        """,
+    }
+  })
+}
+
+test "a new frame skips the identifiers at which it would be late" with scenarios {
+  with_tool(() => {
+    truck = """
+      bitrate 83333
+      limit 100%
+      value strut_left struts 64 5ms logger
+      value payload struts 24 1s dash
+      value body_angle hoist 8 10ms dash
+      message GEAR gearbox 20ms 0x100
+      message AIR1 brakes 100ms 2 0x200
+      free struts 0x7FF 0x010 0x080 0x180 0x280
+      free hoist 0x020 0x190 0x290
+      identifier 11
+      """
+    expect run_command("", input: truck) == CommandResult {
+      stdout: """
+        ACCEPTABLE: the bus load is 57.77%, within the limit of 100.00%.
+        Frames that can be late: (none)
+
+        Receivers that need new software:
+          dash, to read payload body_angle
+          logger, to read strut_left
+        Senders that need new software: hoist struts
+
+        GEAR from gearbox every 20ms, id 0x100, delay 3.241ms, load 8.11% (in service)
+
+        AIR1 from brakes every 100ms, 2 bytes, id 0x200, delay 5.761ms, load 0.91% (in service)
+
+        struts.1 from struts every 5ms, id 0x180, delay 4.861ms, load 32.41% (new)
+          bits 0-63  strut_left  needs 5ms  new
+
+        struts.2 from struts every 1000ms, id 0x7FF, delay 10.621ms, load 0.17% (new)
+          bits 0-23  payload  needs 1000ms  new
+
+        hoist.1 from hoist every 10ms, id 0x290, delay 9.001ms, load 16.21% (new)
+          bits 0-7  body_angle  needs 10ms  new
+
+        """,
+    }
+  })
+}
+
+test "a message that's sped up is timed at its new period" with scenarios {
+  with_tool(() => {
+    truck = """
+      bitrate 125000
+      limit 60%
+      value brake_air brakes 16 4ms dash
+      value payload struts 24 1s dash
+      message EEC1 engine 20ms 0x0CF00400
+      message AIR1 brakes 100ms 2 0x18FEAE30
+        field brake_air 0
+      message ETC1 gearbox 20ms 0x0CF00203
+      free struts 0x0CFF0047 0x18FF0047
+      """
+    expect run_command("", input: truck) == CommandResult {
+      exit_code: 1,
+      stdout: """
+        REJECTED: the bus load is 32.93%, within the limit of 60.00%, but a frame can be late. Don't install this plan.
+        Frames that can be late: AIR1
+
+        Receivers that need new software:
+          dash, to read payload
+        Senders that need new software: brakes struts
+
+        EEC1 from engine every 20ms, id 0x0CF00400, delay 3.84ms, load 6.40% (in service)
+
+        AIR1 from brakes every 4ms, 2 bytes, id 0x18FEAE30, late, load 20.00% (in service, sped up from 100ms)
+          bits 0-15  brake_air  needs 4ms  in service
+
+        ETC1 from gearbox every 20ms, id 0x0CF00203, delay 2.56ms, load 6.40% (in service)
+
+        struts.1 from struts every 1000ms, id 0x18FF0047, delay 6.72ms, load 0.13% (new)
+          bits 0-23  payload  needs 1000ms  new
+
+        """,
+    }
+  })
+}

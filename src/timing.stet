@@ -26,7 +26,7 @@ pub fn delays_of(bus: Bus, frames: [Frame]) -> List<Delay> {
   delays
 }
 
-fn rank(frame: Frame) -> Int { frame.id else panic("each frame has an identifier") }
+pub fn rank(frame: Frame) -> Int { frame.id else panic("each frame has an identifier") }
 
 // Any longer wait makes the frame late. This is negative if it's late even with none.
 pub fn longest_wait(bus: Bus, frame: Frame) -> Int {
@@ -41,13 +41,33 @@ pub type Traffic {
   bus: Bus,
   blocking: Size,
   bits_by_period: Map<Period, Size> = Map(),
-  shortest: Size = 0,  // The wait is at least this, which stays true when a frame is added.
+  shortest: Size = 0,    // The wait is at least this, which stays true when a frame is added.
+  enough: Size? = none,  // It's at most this, which stays true when one is removed.
 }
 
 pub fn Traffic.new(bus: Bus, blocking: Size) -> Traffic { Traffic { bus, blocking } }
 
 pub fn Traffic.add(edit self, frame: Frame) {
   @bits_by_period.get_or_insert(frame.period, 0) += @bus.identifier.wire_bits(frame.length)
+  @enough = none
+}
+
+// The frame has to have been added.
+pub fn Traffic.remove(edit self, frame: Frame) {
+  left = @bits_by_period[frame.period] - @bus.identifier.wire_bits(frame.length)
+  if left == 0 {
+    @bits_by_period.swap_remove(frame.period)
+  } else {
+    @bits_by_period[frame.period] = left
+  }
+
+  @shortest = 0
+}
+
+pub fn Traffic.clears_within(edit self, longest: Int) -> Bool {
+  if @enough is some(wait) and wait <= longest { return true }
+  @enough = @wait_within(longest) else return false
+  true
 }
 
 // Returns the wait, unless it's above `longest` or there is none.
