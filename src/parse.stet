@@ -7,7 +7,7 @@ import ./bus {
   Bitrate, Bus, Frame, Id, Identifier, Length, Limit, Period, frame_bits, frame_bytes, max_bitrate,
 }
 import ./truck {
-  FreeId, Offset, Place, Receiver, Truck, Value, Width, are_laid_out, field_mask,
+  FreeId, Offset, Place, Receiver, Truck, Value, Width, are_given_once, are_laid_out, field_mask,
   has_distinct_names, marks_fields, unmarked_bits_are_clear,
 }
 
@@ -36,10 +36,15 @@ type Draft {
   claim has_distinct_names(@messages)
   claim every message in @messages { @message_lines.has(message.name) }
   claim every name, value in @values { value.name == name and value.in_service is none }
+  claim are_given_once(@messages, @free)
+  claim every message in @messages {
+    if message.id is some(id) { @id_lines.has(id) }
+  }
+  claim every free in @free { @id_lines.has(free.id) }
 
 pub fn parse_truck(text: Str) -> Truck fails BadInput {
   claim if succeeds {
-    result.is_consistent() and describes(split_lines(text), result)
+    result.is_consistent() and result.has_sound_ids() and describes(split_lines(text), result)
   }
 
   parse_lines(split_lines(text))
@@ -57,10 +62,13 @@ spec fn describes(lines: [Text], truck: Truck) -> Bool {
     and count_statements("field", lines)
       == truck.values.count(value => value.in_service is not none)
     and (count_statements("identifier", lines) > 0 or truck.bus.identifier == :extended)
+    and are_all_listed(truck.free, lines)
 }
 
 fn parse_lines(lines: [Text]) -> Truck fails BadInput {
-  claim if succeeds { result.is_consistent() and describes(lines, result) }
+  claim if succeeds {
+    result.is_consistent() and result.has_sound_ids() and describes(lines, result)
+  }
 
   var draft = Draft {}
   for index, line in lines {
@@ -72,6 +80,7 @@ fn parse_lines(lines: [Text]) -> Truck fails BadInput {
     invariant count_statements("message", lines[..index]) == draft.messages.size
     invariant count_statements("field", lines[..index]) == draft.fields.size
     invariant count_statements("identifier", lines[..index]) == Int(draft.identifier is not none)
+    invariant are_all_listed(draft.free, lines)
 
     if has_unusual_break(line) {
       fail BadInput { line: index + 1, reason: "a line has to end with LF, CR LF or CR" }
@@ -143,6 +152,10 @@ fn Draft.add_statement(edit self, words: [Str], line: Int) {
         == Int(old @identifier is not none) + Int(is_a("identifier", words))
   }
 
+  claim if succeeds {
+    every i in (old @free.size)..@free.size { lists_free(words, @free[i]) }
+  }
+
   open_message = @open_message.take()
   match words {
     ["bitrate", number] => set_once(edit @bitrate, parse_bitrate(number), "bitrate")
@@ -197,7 +210,21 @@ fn length_and_id(words: [Str]) -> (Str?, Str?)? {
 }
 
 fn Draft.add_free(edit self, sender: Text, words: [Str], line: Int) {
-  for word in words {
+  claim if succeeds {
+    (old @free).is_prefix_of(@free)
+      and @free.size == old @free.size + words.size
+      and every i, word in words {
+        @free[old @free.size + i].sender == sender and spells_id(word, @free[old @free.size + i].id)
+      }
+  }
+
+  for at, word in words {
+    invariant (old @free).is_prefix_of(@free) and @free.size == old @free.size + at
+    invariant every i in 0..at {
+      @free[old @free.size + i].sender == sender
+        and spells_id(words[i], @free[old @free.size + i].id)
+    }
+
     id = parse_new_id(word, line, edit @id_lines)
     @free.push(FreeId { sender, id })
   }
@@ -205,6 +232,10 @@ fn Draft.add_free(edit self, sender: Text, words: [Str], line: Int) {
 
 // These rules depend on lines that may come later, so they're checked at the end.
 fn Draft.check_ids(self, identifier: Identifier) {
+  claim if succeeds {
+    @id_lines.is_empty() or every message in @messages { message.id is not none }
+  }
+
   if @id_lines.is_empty() { return }
   for message in @messages {
     if message.id is none {
@@ -368,6 +399,14 @@ fn parse_identifier(word: Str) -> Identifier {
 
 // Refuses an identifier that's in `lines` already, and otherwise adds it.
 fn parse_new_id(word: Str, line: Int, edit lines: Map<Id, Int>) -> Id {
+  claim if succeeds {
+    spells_id(word, result) and not (old lines).has(result) and lines.has(result)
+  }
+
+  claim every id: Id {
+    if (old lines).has(id) { lines.has(id) }
+  }
+
   id = id_in(word) else fail unexpected(word, "an identifier from 0x0 to 0x1FFFFFFF")
   if lines.get(id) is some(first) {
     fail Mistake { reason: "identifier {word} is already given on line {first}" }

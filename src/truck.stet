@@ -107,6 +107,20 @@ pub spec fn has_distinct_names(frames: [Frame]) -> Bool {
   }
 }
 
+pub spec fn Truck.has_sound_ids(self) -> Bool {
+  are_given_once(@messages, @free)
+    and every message in @messages { (message.id is not none) == @has_ids() }
+}
+
+// No identifier is given twice, whether to a message or as a free one.
+pub spec fn are_given_once(messages: [Frame], free: [FreeId]) -> Bool {
+  has_distinct_ids(messages)
+    and free.all_distinct(entry => entry.id)
+    and every message in messages {
+      every entry in free { message.id != entry.id }
+    }
+}
+
 pub spec fn has_distinct_ids(frames: [Frame]) -> Bool {
   every i in 0..frames.size {
     every j in 0..i { frames[i].id is none or frames[i].id != frames[j].id }

@@ -26,6 +26,7 @@ spec fn is_in_truck(words: [List<u8>], earlier: Int, truck: Truck) -> Bool {
     or gives_setting(words, bitrate, identifier, limit)
     or (any value in truck.values { gives_value(words, value) })
     or (truck.messages.get(earlier) is some(message) and gives_message(words, message))
+    or gives_free(words, truck.free)
     or any value in truck.values {
       value.in_service is some(place) and gives_field(words, earlier, value.name, place)
     }
@@ -36,6 +37,7 @@ spec fn is_in_draft(words: [List<u8>], earlier: Int, draft: Draft) -> Bool {
     or gives_setting(words, draft.bitrate, draft.identifier, draft.limit)
     or (any value in listed(draft.values) { gives_value(words, value) })
     or (draft.messages.get(earlier) is some(message) and gives_message(words, message))
+    or gives_free(words, draft.free)
     or any field in draft.fields { gives_field(words, earlier, field.value, field.place) }
 }
 
@@ -75,11 +77,46 @@ spec fn gives_receivers(words: [List<u8>], receivers: [Receiver]) -> Bool {
 
 spec fn gives_message(words: [List<u8>], message: Frame) -> Bool {
   is_a("message", words)
-    and 4 <= words.size <= 5
+    and words.size >= 4
     and words[1] == message.name
     and words[2] == message.sender
     and spells_period(words[3], message.period)
-    and if words.size == 5 { spells(words[4], message.length) } else { message.length == 8 }
+    and if message.id is some(id) {
+      words.size >= 5
+        and gives_length(words[4..words.size - 1], message.length)
+        and spells_id(words[words.size - 1], id)
+    } else {
+      gives_length(words[4..], message.length)
+    }
+}
+
+spec fn gives_length(words: [List<u8>], length: Int) -> Bool {
+  if words.size == 0 {
+    length == 8
+  } else {
+    words.size == 1 and not words[0].starts_with("0x") and spells(words[0], length)
+  }
+}
+
+// Each identifier on the line is free for its sender.
+spec fn gives_free(words: [List<u8>], free: [FreeId]) -> Bool {
+  is_a("free", words) and words.size >= 3 and every i in 2..words.size {
+    any entry in free { words[1] == entry.sender and spells_id(words[i], entry.id) }
+  }
+}
+
+// No identifier is taken to be free unless a line says so.
+spec fn are_all_listed(free: [FreeId], lines: [Text]) -> Bool {
+  every entry in free {
+    any line in lines { lists_free(words_in(line), entry) }
+  }
+}
+
+spec fn lists_free(words: [List<u8>], free: FreeId) -> Bool {
+  is_a("free", words)
+    and words.size >= 3
+    and words[1] == free.sender
+    and any i in 2..words.size { spells_id(words[i], free.id) }
 }
 
 spec fn gives_field(words: [List<u8>], earlier: Int, name: Text, place: Place) -> Bool {
@@ -91,6 +128,10 @@ spec fn gives_field(words: [List<u8>], earlier: Int, name: Text, place: Place) -
 }
 
 spec fn spells(word: [u8], number: Int) -> Bool { value_of_digits(word, 10) == number }
+
+spec fn spells_id(word: [u8], id: Int) -> Bool {
+  word.starts_with("0x") and value_of_digits(word[2..], 16) == id
+}
 
 spec fn spells_period(word: [u8], micros: Int) -> Bool {
   spells_quantity(word, "ms", 3, micros) or spells_quantity(word, "s", 6, micros)
@@ -113,6 +154,7 @@ spec fn Draft.continues(self, earlier: Draft) -> Bool {
     and listed(earlier.values).is_prefix_of(listed(@values))
     and earlier.messages.is_prefix_of(@messages)
     and earlier.fields.is_prefix_of(@fields)
+    and earlier.free.is_prefix_of(@free)
 }
 
 // `values` are those of `start`, in service exactly where the fields say.
@@ -137,7 +179,9 @@ proof fn stays_in_draft(words: [List<u8>], earlier: Int, before: Draft, after: D
 }
 
 proof fn reaches_truck(words: [List<u8>], earlier: Int, draft: Draft, truck: Truck) {
-  require is_in_draft(words, earlier, draft), truck.messages == draft.messages
+  require is_in_draft(words, earlier, draft),
+    truck.messages == draft.messages,
+    truck.free == draft.free
   require draft.bitrate == truck.bus.bitrate, draft.limit == truck.bus.limit
   require draft.identifier is none or draft.identifier == truck.bus.identifier
   require has_fields(truck.values, listed(draft.values), draft.fields)
