@@ -1,7 +1,7 @@
 // Chooses the new frames' identifiers, from those that their senders have free.
 import ./bus { Frame }
 import ./plan { Layout }
-import ./timing { Traffic, longest_wait, rank }
+import ./timing { Traffic, in_id_order, longest_wait, rank }
 import ./truck { Truck }
 
 pub data Shortage { sender: Text, needed: Int, free: Int }
@@ -24,7 +24,7 @@ pub fn choose_ids(truck: Truck, take layout: Layout) -> Layout {
 // none, unless that frame would be late there. The frames that still have none will all end up
 // below it, so its wait is already known, and no other choice could make it shorter.
 fn with_highest_ids(truck: Truck, take frames: List<Frame>) -> List<Frame>? {
-  var messages = List.filled_by(truck.messages.size, i => i).sorted_by(i => rank(frames[i]))
+  var messages = in_id_order(frames[..truck.messages.size])
   var waiting = Map<Text, List<Size>>()
   for index in truck.messages.size..frames.size {
     waiting.get_or_insert(frames[index].sender, []).push(index)

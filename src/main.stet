@@ -47,7 +47,7 @@ fn make_plan(text: Str) -> Plan {
 
 // Returns the exit code.
 fn present(plan: Plan) -> u8 {
-  claim if succeeds and result == 0 { plan.stays_within_limit() }
+  claim if succeeds and result == 0 { plan.stays_within_limit() and plan.is_on_time() }
   claim if succeeds {
     io.printed() == report(plan) and result == if plan.is_acceptable() { 0 } else { 1 }
   }

@@ -1,6 +1,6 @@
 // The rules that every plan obeys. The packer only proposes a layout, and the check here decides.
 import ./bus { Frame, Id, Period, all_divide_week, frame_bits, frame_bytes }
-import ./timing { Delay, delays_of }
+import ./timing { Delay, delays_of, is_delay, is_on_time }
 import ./truck { FreeId, Place, Truck, Value, field_mask, has_distinct_ids, has_distinct_names }
 
 // The frames begin with the truck's messages, in their order, and `places[i]` is for value i.
@@ -13,6 +13,10 @@ pub type Plan {
   pub readonly delays: List<Delay>,  // One for each frame, or none if there are no identifiers.
 }
   claim obeys_rules(@truck, @layout) and obeys_id_rules(@truck, @layout.frames)
+  claim @delays.size == if @truck.has_ids() { @layout.frames.size } else { 0 }
+  claim every i, delay in @delays {
+    is_delay(@truck.bus, @layout.frames, @layout.frames[i], delay)
+  }
 
 pub spec fn obeys_rules(truck: Truck, layout: Layout) -> Bool {
   carries_every_value(truck.values, layout)
@@ -219,7 +223,12 @@ pub fn Plan.load(self) -> i128 {
   @truck.bus.load(@layout.frames)
 }
 
-pub fn Plan.is_acceptable(self) -> Bool { @is_load_acceptable() and not @delays.has(:late) }
+pub fn Plan.is_acceptable(self) -> Bool {
+  claim if result { @stays_within_limit() and @is_on_time() }
+  claim if all_divide_week(@layout.frames) and @stays_within_limit() and @is_on_time() { result }
+
+  @is_load_acceptable() and not @delays.has(:late)
+}
 
 pub fn Plan.is_load_acceptable(self) -> Bool {
   claim if result { @stays_within_limit() }
@@ -232,5 +241,12 @@ pub fn Plan.is_load_acceptable(self) -> Bool {
 pub spec fn Plan.stays_within_limit(self) -> Bool {
   every span: Size {
     @truck.bus.takes_at_most(@layout.frames, span, @truck.bus.limit)
+  }
+}
+
+// Without identifiers, there's no telling how long a frame waits, so none counts as late.
+pub spec fn Plan.is_on_time(self) -> Bool {
+  if @truck.has_ids() {
+    every frame in @layout.frames { is_on_time(@truck.bus, @layout.frames, frame) }
   }
 }

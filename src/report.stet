@@ -7,7 +7,7 @@ import ./truck { Offset, Value }
 import ./updates { receivers_to_update, senders_to_update }
 
 pub fn report(plan: Plan) -> Text {
-  claim if result.starts_with("ACCEPTABLE") { plan.stays_within_limit() }
+  claim if result.starts_with("ACCEPTABLE") { plan.stays_within_limit() and plan.is_on_time() }
   claim result.starts_with(if plan.is_acceptable() { "ACCEPTABLE" } else { "REJECTED" })
 
   "{verdict(plan)}\n{late_frames(plan)}\n{software(plan)}{layouts(plan)}"

@@ -1,0 +1,99 @@
+// Terms and lemmas for the proof that each delay is the formula's.
+part of timing
+
+spec fn total_bits(bitrate: Bitrate, bits_by_period: Map<Period, Size>, wait: Size) -> Int {
+  bits_by_period.entry_list().sum(entry => entry.value * sends(bitrate, entry.key, wait))
+}
+
+proof fn sends_by_microsecond(bitrate: Bitrate, period: Period, wait: Size) {
+  claim sends(bitrate, period, wait) == ((wait + 1) * 1_000_000 - 1) / bitrate / period + 1
+}
+
+proof fn sends_grow(bitrate: Bitrate, period: Period, wait: Size, longer: Size) {
+  require wait <= longer
+  claim sends(bitrate, period, wait) <= sends(bitrate, period, longer)
+}
+
+proof fn total_grows(
+  bitrate: Bitrate,
+  bits_by_period: Map<Period, Size>,
+  wait: Size,
+  longer: Size,
+) {
+  require wait <= longer
+  claim total_bits(bitrate, bits_by_period, wait) <= total_bits(bitrate, bits_by_period, longer)
+
+  prove every entry in bits_by_period.entry_list() {
+    entry.value * sends(bitrate, entry.key, wait) <= entry.value * sends(bitrate, entry.key, longer)
+  } by {
+    sends_grow(bitrate, entry.key, wait, longer)
+  }
+}
+
+// If two lists differ in just one frame's being ahead, their sums differ by that frame.
+pub proof fn one_more_ahead(
+  bus: Bus,
+  frames: [Frame],
+  id: Int,
+  others: [Frame],
+  other_id: Int,
+  index: Int,
+  wait: Size,
+) {
+  require others.size == frames.size, 0 <= index < frames.size
+  require every i, frame in frames {
+    frame.period == others[i].period
+      and frame.length == others[i].length
+      and (i == index or is_ahead(frame, id) == is_ahead(others[i], other_id))
+  }
+
+  require not is_ahead(frames[index], id), is_ahead(others[index], other_id)
+  claim bits_ahead(bus, others, other_id, wait)
+    == bits_ahead(bus, frames, id, wait) + bits_sent(bus, frames[index], wait)
+
+  same_ahead(bus, frames.without(index), id, others.without(index), other_id, wait)
+}
+
+pub proof fn same_ahead(
+  bus: Bus,
+  frames: [Frame],
+  id: Int,
+  others: [Frame],
+  other_id: Int,
+  wait: Size,
+) {
+  require others.size == frames.size
+  require every i, frame in frames {
+    frame.period == others[i].period
+      and frame.length == others[i].length
+      and is_ahead(frame, id) == is_ahead(others[i], other_id)
+  }
+
+  claim bits_ahead(bus, frames, id, wait) == bits_ahead(bus, others, other_id, wait)
+
+  no_less_ahead(bus, frames, id, others, other_id, wait)
+  no_less_ahead(bus, others, other_id, frames, id, wait)
+}
+
+pub proof fn no_less_ahead(
+  bus: Bus,
+  frames: [Frame],
+  id: Int,
+  others: [Frame],
+  other_id: Int,
+  wait: Size,
+) {
+  decreases frames.size
+  require others.size == frames.size
+  require every i, frame in frames {
+    frame.period == others[i].period
+      and frame.length == others[i].length
+      and if is_ahead(frame, id) { is_ahead(others[i], other_id) }
+  }
+
+  claim bits_ahead(bus, frames, id, wait) <= bits_ahead(bus, others, other_id, wait)
+
+  if frames.size > 0 {
+    no_less_ahead(bus, frames[..frames.size - 1], id, others[..frames.size - 1], other_id, wait)
+  }
+}
