@@ -4,7 +4,7 @@
 import cli
 import io
 import system
-import ./ids { choose_ids }
+import ./ids { choose_ids, is_best_choice }
 import ./pack { pack }
 import ./parse { parse_truck }
 import ./plan { Plan, obeys_id_rules, obeys_rules }
@@ -31,6 +31,7 @@ fn read_text(file: cli.File?) -> Text {
 
 fn make_plan(text: Str) -> Plan {
   claim if succeeds { result.truck == parse_truck(text) }
+  claim if succeeds { is_best_choice(result.truck, result.layout.frames) }
 
   truck = parse_truck(text) catch e {
     fail Failure.bad_input(if e.line is some(line) { "line {line}: {e.reason}" } else { e.reason })
@@ -72,6 +73,9 @@ fn main() -> u8 {
   // No plan is printed for a bus that's faster than classic CAN can be. Bitrate's range makes
   // this true, and the claim stops that range from being widened.
   claim before present(plan) { plan.truck.bus.bitrate <= 1_000_000 }
+
+  // No plan has a late frame that another choice of identifiers would have spared.
+  claim before present(plan) { is_best_choice(plan.truck, plan.layout.frames) }
 
   // Once it has tried to read a truck, only `present` can make it a success.
   claim if result == 0 { read_text never called or present returned 0 }

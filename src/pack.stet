@@ -24,6 +24,7 @@ type Sender { name: Text, items: List<Item> = [], gaps: List<Gap> = [] }
 type Draft { frames: List<Frame>, names: Set<Text>, places: List<Place?>, truck: ProofOnly<Truck> }
   claim keeps_messages(@truck.messages, @frames) and speeds_up_only_as_needed(@truck, @frames)
   claim adds_only_full_frames(@truck.messages, @frames)
+  claim every i in @truck.messages.size..@frames.size { @frames[i].id is none }
   claim has_distinct_names(@frames) and every frame in @frames { @names.has(frame.name) }
   claim are_disjoint(@truck.values, @places)
   claim are_carried(@truck.values, @places, @frames)
@@ -33,6 +34,7 @@ type Draft { frames: List<Frame>, names: Set<Text>, places: List<Place?>, truck:
 pub fn pack(truck: Truck) -> Layout {
   proved require truck.is_consistent()
   claim obeys_rules(truck, result)
+  claim every i in truck.messages.size..result.frames.size { result.frames[i].id is none }
 
   var draft = Draft(truck)
   senders = group_by_sender(truck, draft.frames)
@@ -130,7 +132,7 @@ fn Draft.add_bin(edit self, sender: Text, bin: Bin, edit number: Int) {
 
 fn Draft.into_layout(take self) -> Layout {
   proved require every i in 0..@places.size { @has_placed(i) }
-  claim obeys_rules(old @truck, result)
+  claim obeys_rules(old @truck, result) and result.frames == old @frames
   claim never panics
   claim terminates
 

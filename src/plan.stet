@@ -227,6 +227,13 @@ pub fn Plan.is_acceptable(self) -> Bool {
   claim if result { @stays_within_limit() and @is_on_time() }
   claim if all_divide_week(@layout.frames) and @stays_within_limit() and @is_on_time() { result }
 
+  // No receiver waits longer for a value to cross the bus than the period that it asked for.
+  claim if result and @truck.has_ids() {
+    every i, value in @truck.values {
+      @delays[@layout.places[i].frame] is :micros(delay) and delay <= value.period
+    }
+  }
+
   @is_load_acceptable() and not @delays.has(:late)
 }
 

@@ -25,7 +25,11 @@ pub data FreeId { sender: Text, id: Id }
 pub data Truck { bus: Bus, values: List<Value>, messages: List<Frame>, free: List<FreeId> = [] }
 
 // Either every message has an identifier, or the truck gives none at all.
-pub fn Truck.has_ids(self) -> Bool { not @free.is_empty() or @messages.first()?.id is not none }
+pub fn Truck.has_ids(self) -> Bool {
+  claim if @free.size > 0 { result }
+
+  not @free.is_empty() or @messages.first()?.id is not none
+}
 
 // The layout in service obeys the rules, apart from periods, which a plan can mend.
 pub spec fn Truck.is_consistent(self) -> Bool {

@@ -97,3 +97,11 @@ pub proof fn no_less_ahead(
     no_less_ahead(bus, frames[..frames.size - 1], id, others[..frames.size - 1], other_id, wait)
   }
 }
+
+pub proof fn sent_once(bus: Bus, frame: Frame, wait: Size) {
+  require is_soon_enough(bus, frame, wait)
+  claim bits_sent(bus, frame, wait) == bus.identifier.wire_bits(frame.length)
+
+  prove (wait + 1) * 1_000_000 <= bus.bitrate * frame.period
+  prove sends(bus.bitrate, frame.period, wait) == 1
+}
