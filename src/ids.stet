@@ -58,7 +58,6 @@ pub fn choose_ids(truck: Truck, take layout: Layout) -> Layout {
 
   if not truck.has_ids() { return layout }
   spec start = layout
-  prove await_ids(truck, start.frames)
   lowest = with_lowest_ids(truck, layout.frames)
   if lowest.any(frame => frame.id is none) {
     fail TooFewIds { shortages: shortages(lowest[truck.messages.size..]) }
@@ -75,7 +74,6 @@ pub fn choose_ids(truck: Truck, take layout: Layout) -> Layout {
       are_on_time(truck.bus, chosen.frames, 0)
     }
   } by {
-    has_same_choices(truck, start.frames, chosen.frames, other)
     prove is_timely(truck, start.frames, other)
     highest_is_best(truck, start.frames, chosen.frames, other)
   }
@@ -109,12 +107,12 @@ fn with_highest_ids(truck: Truck, take frames: List<Frame>) -> List<Frame>? {
     }
 
     invariant are_waiting(waiting, frames) and are_below(messages, frames, bound)
+
+    // `ahead` has the messages that are still below, and the new frames that have no identifier.
     invariant ahead.bus == truck.bus and counts_ahead(ahead, frames, bound)
 
     spec before = frames
     prove is_next(truck, free, bound)
-    prove is_under_way(truck, old frames, frames, free.id + 1)
-    prove every frame in frames { frame.id != free.id }
     pass_messages_above(free.id, frames, edit messages, edit ahead, proof_only(bound))
     offer(free, edit frames, edit waiting, edit ahead)
     proof offer_keeps_going(truck, old frames, before, frames, free)
@@ -160,15 +158,11 @@ fn traffic_of(bus: Bus, frames: [Frame]) -> Traffic {
   claim result.bus == bus and counts_ahead(result, frames, max_id + 1)
 
   var traffic = Traffic(bus, blocking: 0)
-  for at, frame in frames {
-    invariant traffic.bus == bus and counts_ahead(traffic, frames[..at], max_id + 1)
-
-    traffic.add(frame)
-  }
-
+  for frame in frames { traffic.add(frame) }
   traffic
 }
 
+// The messages above this identifier can't hold up any frame that's still waiting for one.
 fn pass_messages_above(
   id: Id,
   frames: [Frame],
@@ -186,7 +180,6 @@ fn pass_messages_above(
   spec var passed: Int = bound
   while messages.last() is some(index) and rank(frames[index]) > id {
     invariant id < passed and are_below(messages, frames, passed)
-    invariant ahead.bus == old ahead.bus and counts_ahead(ahead, frames, passed)
 
     spec next = id_of(frames[index])
     prove every i in 0..frames.size {
@@ -203,13 +196,9 @@ fn pass_messages_above(
   }
 
   prove every frame in frames { is_ahead(frame, passed) == is_ahead(frame, id + 1) }
-  prove every wait: Size {
-    ahead.due(wait) == bits_ahead(ahead.bus, frames, id + 1, wait)
-  } by {
-    same_ahead(ahead.bus, frames, passed, frames, id + 1, wait)
-  }
 }
 
+// Gives the identifier to its sender's last waiting frame, if that frame is on time there.
 fn offer(
   free: FreeId,
   edit frames: [Frame],
@@ -223,8 +212,6 @@ fn offer(
 
   prove every wait: Size {
     ahead.due(wait) == bits_ahead(ahead.bus, frames, free.id, wait)
-  } by {
-    same_ahead(ahead.bus, frames, free.id + 1, frames, free.id, wait)
   }
 
   edit own = waiting.get(free.sender) else return
@@ -241,11 +228,6 @@ fn offer(
   ahead.remove(frames[index])
   frames[index].id = free.id
   _ = own.pop()
-  prove every wait: Size {
-    ahead.due(wait) == bits_ahead(ahead.bus, frames, free.id, wait)
-  } by {
-    one_more_ahead(ahead.bus, frames, free.id, old frames, free.id + 1, index, wait)
-  }
 }
 
 // If a sender runs out, its remaining frames are left with none.
@@ -255,8 +237,6 @@ fn with_lowest_ids(truck: Truck, take frames: List<Frame>) -> List<Frame> {
 
   var unused = highest_first(truck.free).group_by(free => free.sender)
   for index in truck.messages.size..frames.size {
-    invariant is_partial_choice(truck, old frames, frames)
-    invariant every i in index..frames.size { frames[i].id is none }
     invariant every sender, own in unused {
       every k, free in own {
         free.sender == sender

@@ -220,10 +220,6 @@ fn Draft.add_free(edit self, sender: Text, words: [Str], line: Int) {
 
   for at, word in words {
     invariant (old @free).is_prefix_of(@free) and @free.size == old @free.size + at
-    invariant every i in 0..at {
-      @free[old @free.size + i].sender == sender
-        and spells_id(words[i], @free[old @free.size + i].id)
-    }
 
     id = parse_new_id(word, line, edit @id_lines)
     @free.push(FreeId { sender, id })

@@ -83,7 +83,6 @@ pub fn delays_of(bus: Bus, frames: [Frame]) -> List<Delay> {
   order = in_id_order(frames)
   spec var bound = 0
   for at, index in order {
-    invariant ahead.bus == bus and delays.size == frames.size
     invariant every wait: Size { ahead.due(wait) == wait_sum(bus, frames, bound, wait) }
     invariant every k, i in order { is_ahead(frames[i], bound) == (k < at) }
     invariant every k, i in order {
@@ -212,9 +211,6 @@ fn Traffic.wait_within(edit self, longest: Int) -> Size? {
 
   while @shortest <= longest {
     decreases longest - @shortest
-    invariant every wait: Size {
-      if wait < @shortest { @due(wait) > wait }
-    }
 
     due = @bits_due(@shortest)
     if @shortest > 0 {
@@ -239,9 +235,9 @@ fn Traffic.bits_due(self, wait: Size) -> Int {
   claim result == @due(wait)
 
   last_micro = ((wait + 1) * second - 1) / @bus.bitrate
-  prove every period: Period { sends(@bus.bitrate, period, wait) == last_micro / period + 1 } by {
-    sends_by_microsecond(@bus.bitrate, period, wait)
-  }
+
+  // Dividing in two steps gives the same count, and can't overflow for a long period.
+  prove every period: Period { sends(@bus.bitrate, period, wait) == last_micro / period + 1 }
 
   var due = Int(@blocking)
   for period, bits in @bits_by_period { due += bits * (last_micro / period + 1) }

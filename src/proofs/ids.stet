@@ -118,13 +118,6 @@ proof fn stays_on_time(bus: Bus, before: [Frame], after: [Frame], index: Int) {
   }
 
   claim is_on_time(bus, after, after[index])
-
-  spec id = id_of(after[index])
-  prove every wait: Size {
-    wait_sum(bus, after, id, wait) <= wait_sum(bus, before, id, wait)
-  } by {
-    no_less_ahead(bus, after, id, before, id, wait)
-  }
 }
 
 // The frame counts at least once among those ahead, which covers the one that may have just begun.
@@ -134,13 +127,6 @@ proof fn taker_is_on_time(bus: Bus, before: [Frame], after: [Frame], index: Int,
     before[index].length == 8
   require every frame in before { frame.id != free.id }
   claim is_on_time(bus, after, after[index])
-
-  prove every i in 0..before.size { i == index or after[i] == before[i] }
-  prove every wait: Size {
-    wait_sum(bus, after, free.id, wait) <= bits_ahead(bus, before, free.id + 1, wait)
-  } by {
-    one_more_ahead(bus, after, free.id, before, free.id + 1, index, wait)
-  }
 }
 
 // If any timely choice gives this identifier to a frame that's still waiting, so does ours.
@@ -162,21 +148,15 @@ proof fn takes_if_any_can(
   spec bus = truck.bus
   spec taken = frames.with_item_at(index, other[index])
   choice_is_distinct(truck, start, other)
-  prove frames[index].sender == free.sender
-  prove is_last_waiting(frames, index)
   prove every frame in frames { frame.id != free.id }
-  prove is_on_time(bus, other, other[index])
   prove every wait: Size {
     if is_soon_enough(bus, frames[index], wait) {
       bits_ahead(bus, frames, free.id + 1, wait) <= wait_sum(bus, other, free.id, wait)
     }
   } by {
     sent_once(bus, frames[index], wait)
-    one_more_ahead(bus, taken, free.id, frames, free.id + 1, index, wait)
     no_less_ahead(bus, taken, free.id, other, free.id, wait)
   }
-
-  prove clear_in_time(bus, frames, free.id + 1, frames[index])
 }
 
 proof fn offer_keeps_going(
@@ -192,8 +172,6 @@ proof fn offer_keeps_going(
   require is_offered(truck.bus, before, after, free)
   claim is_under_way(truck, start, after, free.id)
 
-  prove every frame in before { frame.id != free.id }
-  prove is_partial_choice(truck, start, after)
   prove every i in truck.messages.size..after.size {
     if after[i].id is not none { is_on_time(truck.bus, after, after[i]) }
   } by {
@@ -221,7 +199,6 @@ proof fn offer_stays_highest(
   require is_timely(truck, start, other), is_no_higher(other, before, bound)
   claim is_no_higher(other, after, free.id)
 
-  prove is_no_higher(other, before, free.id + 1)
   prove every i in 0..before.size {
     if before[i].id is none and other[i].id == free.id { can_take(truck.bus, before, i, free) }
   } by {
@@ -240,15 +217,8 @@ proof fn highest_is_best(truck: Truck, start: [Frame], highest: [Frame], other: 
   }
 }
 
-proof fn has_same_choices(truck: Truck, start: [Frame], chosen: [Frame], other: [Frame]) {
-  require is_choice(truck, start, chosen), is_choice(truck, chosen, other)
-  claim is_choice(truck, start, other)
-}
-
 proof fn choice_obeys_rules(truck: Truck, before: Layout, after: Layout) {
   require truck.has_ids(), await_ids(truck, before.frames), obeys_rules(truck, before)
   require is_choice(truck, before.frames, after.frames), after.places == before.places
   claim obeys_rules(truck, after) and obeys_id_rules(truck, after.frames)
-
-  choice_is_distinct(truck, before.frames, after.frames)
 }

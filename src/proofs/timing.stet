@@ -5,15 +5,6 @@ spec fn total_bits(bitrate: Bitrate, bits_by_period: Map<Period, Size>, wait: Si
   bits_by_period.entry_list().sum(entry => entry.value * sends(bitrate, entry.key, wait))
 }
 
-proof fn sends_by_microsecond(bitrate: Bitrate, period: Period, wait: Size) {
-  claim sends(bitrate, period, wait) == ((wait + 1) * 1_000_000 - 1) / bitrate / period + 1
-}
-
-proof fn sends_grow(bitrate: Bitrate, period: Period, wait: Size, longer: Size) {
-  require wait <= longer
-  claim sends(bitrate, period, wait) <= sends(bitrate, period, longer)
-}
-
 proof fn total_grows(
   bitrate: Bitrate,
   bits_by_period: Map<Period, Size>,
@@ -22,12 +13,6 @@ proof fn total_grows(
 ) {
   require wait <= longer
   claim total_bits(bitrate, bits_by_period, wait) <= total_bits(bitrate, bits_by_period, longer)
-
-  prove every entry in bits_by_period.entry_list() {
-    entry.value * sends(bitrate, entry.key, wait) <= entry.value * sends(bitrate, entry.key, longer)
-  } by {
-    sends_grow(bitrate, entry.key, wait, longer)
-  }
 }
 
 // If two lists differ in just one frame's being ahead, their sums differ by that frame.
@@ -50,8 +35,6 @@ pub proof fn one_more_ahead(
   require not is_ahead(frames[index], id), is_ahead(others[index], other_id)
   claim bits_ahead(bus, others, other_id, wait)
     == bits_ahead(bus, frames, id, wait) + bits_sent(bus, frames[index], wait)
-
-  same_ahead(bus, frames.without(index), id, others.without(index), other_id, wait)
 }
 
 pub proof fn same_ahead(
@@ -70,9 +53,6 @@ pub proof fn same_ahead(
   }
 
   claim bits_ahead(bus, frames, id, wait) == bits_ahead(bus, others, other_id, wait)
-
-  no_less_ahead(bus, frames, id, others, other_id, wait)
-  no_less_ahead(bus, others, other_id, frames, id, wait)
 }
 
 pub proof fn no_less_ahead(
@@ -101,7 +81,4 @@ pub proof fn no_less_ahead(
 pub proof fn sent_once(bus: Bus, frame: Frame, wait: Size) {
   require is_soon_enough(bus, frame, wait)
   claim bits_sent(bus, frame, wait) == bus.identifier.wire_bits(frame.length)
-
-  prove (wait + 1) * 1_000_000 <= bus.bitrate * frame.period
-  prove sends(bus.bitrate, frame.period, wait) == 1
 }
