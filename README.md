@@ -1,11 +1,11 @@
 # framepack
 
-Groups a haul truck's sensor values into periodic classic CAN frames. It fills the spare bits of the messages in service, forms new 8-byte frames for the rest, and then moves and swaps the new values to cut the traffic. It prints the total load, the receivers that need new software, and each frame's layout.
+Groups a haul truck's sensor values into periodic classic CAN frames. It fills the spare bits of the messages in service, forms new 8-byte frames for the rest, and then moves and swaps the new values to cut the traffic. It prints the total load, the receivers that need new software, and each frame's layout. If you give it identifiers, it also chooses those of the new frames, and checks that no frame can be late.
 
     stet build -o tmp/framepack
     tmp/framepack examples/haul.truck
 
-With no file, it reads standard input. It exits with 0 for an acceptable plan, 1 for a plan that's over the limit, 2 for bad input, and 3 if the plan couldn't be written. A plan that's over the limit is still printed, under a first line that begins `REJECTED`, so that you can see where the load goes.
+With no file, it reads standard input. It exits with 0 for an acceptable plan, 1 for a plan that's over the limit or has a late frame, 2 for bad input or too few free identifiers, and 3 if the plan couldn't be written. A rejected plan is still printed, under a first line that begins `REJECTED`, so that you can see where the trouble is.
 
 ## Input
 This is examples/haul.truck:
@@ -37,8 +37,11 @@ This is examples/haul.truck:
 | `limit PERCENT%` | The highest acceptable load, from 0% to 100%, with up to two decimal places. Required. |
 | `identifier BITS` | The size of a CAN identifier: 11, or 29, which is the default. |
 | `value NAME SENDER WIDTH PERIOD RECEIVER...` | A value of 1 to 64 bits, and the longest period at which it may be sent, such as `12.5ms` or `1s`. Put `+` before a receiver that doesn't yet read a value that's in service. |
-| `message NAME SENDER PERIOD [BYTES]` | A message in service, with 0 to 8 bytes of data, or 8 if that's left out. Its `field` lines follow it. |
+| `message NAME SENDER PERIOD [BYTES] [ID]` | A message in service, with 0 to 8 bytes of data, or 8 if that's left out, and the identifier that it keeps. Its `field` lines follow it. |
 | `field VALUE OFFSET` | A value that's in that message, starting at a bit from 0 to 63. It has to end within the message's length. A value that's in no message is new. |
+| `free SENDER ID...` | One or more identifiers that this sender's new frames may take, in any order. Several lines add up. |
+
+An ID is `0x` and hex digits of either case, up to 0x1FFFFFFF, or 0x7FF if the file says `identifier 11` anywhere. No identifier may be given twice. If a file has any ID, every message needs one.
 
 Any bit within a message's length that no field covers may be given to a new value. So list counters, checksums and reserved bits as values with no receivers. Names are made of ASCII letters, digits, `_`, `-` and `.`, and `#` begins a comment, even in the middle of a word. If you join files, see that each ends with a line break, or a comment on its last line will hide the next file's first statement.
 
@@ -71,35 +74,64 @@ The load counts each frame at its longest on the wire, which is 80 bits, or 55 w
 
 The search is a heuristic, so a better plan may exist, even when this one is rejected. The same input always gets the same plan. The search takes up to about two milliseconds for each new value, and senders are planned in parallel: 6,000 values from 12 senders take about two seconds on four cores.
 
+## Identifiers and delays
+For a file with IDs, the second line lists the frames that can be late, or says `(none)`. Each heading gives the frame's identifier, and its delay or `late`. Any late frame rejects the plan:
+
+    REJECTED: the bus load is 32.93%, within the limit of 60.00%, but a frame can be late. Don't install this plan.
+    Frames that can be late: AIR1
+    ...
+    EEC1 from engine every 20ms, id 0x0CF00400, delay 3.84ms, load 6.40% (in service)
+
+    AIR1 from brakes every 4ms, 2 bytes, id 0x18FEAE30, late, load 20.00% (in service, sped up from 100ms)
+
+The lowest identifier wins the bus. A frame's wait, in bit times, is the least W that equals the sum of:
+- one 8-byte frame, since anything may have just begun;
+- each frame with a lower identifier, at its own length, once for each of its periods, or part of one, in W + 1 bit times.
+
+Its delay is that wait plus its own time on the wire, rounded up to a microsecond. It's late if the delay exceeds its period or 10 seconds, or if there's no such W. A message that's sped up counts at its new period.
+
+**Delays assume no bus errors, and senders that queue frames punctually and send their lowest identifier first.**
+
+Layouts and loads are as they'd be without identifiers. A sender's new frames take its free ones in rising order of their numbering, and may skip some. Of the choices that leave no new frame late, the command takes the highest, which holds up the messages in service least. If every choice leaves a new frame late, each sender uses its lowest identifiers. If a sender has too few, there's no plan, and the error names it: `struts needs 2 free identifiers, but has 1`.
+
+For 6,000 frames, this work takes under three seconds on the worst overloaded buses that were tried. It grows with the frames times the number of different periods: 500,000 messages at one period take two seconds, and 100,000 that each have their own take half a minute.
+
 ## Limits
 - **A message is sped up only for a value that's already in it.** That alone puts no receiver on the list for new software, however much more often the message comes. It's never sped up for a new value, even if that would save a frame.
 - **The input needn't mark its end.** So a file that's cut off is planned as if it were whole, if what's left is still good input.
 - **A period that doesn't divide a week may be counted slightly high,** by less than one frame a week. So such a load may be rejected when it's exactly at the limit, or under it by less than that. Eleven full frames at 11ms take exactly 64% of 250,000 bits a second, and are counted as 64.01%.
-- **The verdict goes by the average load.** The command doesn't choose identifiers or priorities, or work out how long a frame may wait for the bus.
+- **Without identifiers, the verdict goes by the average load alone.** The command then can't tell how long a frame may wait for the bus.
+- **A layout isn't changed to mend a late frame.** Only the new frames' identifiers are chosen for timing.
 
 ## What's proved, and what isn't
 **Proved:**
-- **No statement is lost in reading.** All the text that's read is split into lines, at each LF, CR LF and lone CR. If it's accepted, each setting, value, receiver, message and field on those lines is in the truck as it's written. The truck has no more values, messages or fields than there are lines for, and no two of its values share a name.
+- **No statement is lost in reading.** All the text that's read is split into lines, at each LF, CR LF and lone CR. If it's accepted, each setting, value, receiver, message, field and identifier on those lines is in the truck as it's written. The truck has no more values, messages or fields than there are lines for, no free identifier that isn't listed, and no two values that share a name. No identifier is in it twice, and if it has any, every message has one.
 - **The packer's layout obeys the rules,** for every truck that's accepted:
   - Each value has one place, in a frame of its own sender that's sent at least as often as the value requires.
   - Each value in service has the same message and offset.
   - Each message in service has the same name, sender and length, and isn't slowed. It's only sped up as far as a value that's in service in it requires.
   - Each new frame has 8 bytes.
   - No two fields share a bit, none runs past its frame's length, and no two frames share a name.
-- **A plan that's over the limit is never presented as acceptable.** The report begins with `ACCEPTABLE`, and a run that reads a truck exits with 0, only if the plan for that truck is within the load limit, with each frame counted at its own length. Exit code 0 also means that the whole report was written, and only the report and `--help` go to standard output. A plan that's within the limit is never rejected, provided that its periods divide a week, as the usual ones do.
+- **A plan that's over the limit is never presented as acceptable.** The report begins with `ACCEPTABLE`, and a run that reads a truck exits with 0, only if the plan for that truck is within the load limit, with each frame counted at its own length. Exit code 0 also means that the whole report was written, and only the report and `--help` go to standard output. A plan that's within the limit and has no late frame is never rejected, provided that its periods divide a week, as the usual ones do.
+- **Given identifiers, a plan with a late frame is never presented as acceptable.** Each delay in the plan is exactly the formula's, so none is understated, and a frame is marked late exactly when the formula says so. In an acceptable plan, no value's frame has a delay above that value's period.
+- **No two frames share an identifier.** A message keeps its own, and a new frame has one of its sender's free ones. Choosing them keeps all the rules for the layout.
+- **A plan is never rejected for lateness if another choice of free identifiers would put all its frames on time.** The proof covers every choice in which each sender's identifiers rise with its frames' numbering. That no other order does better is only tested.
 - **No plan is printed for a bitrate above 1,000,000.**
 - **The lists for new software are exact.** A receiver is listed with just those of its values that are new, or for which it's marked with `+`, and isn't listed if there are none. A sender is listed exactly when it has a new value, or a message that's sped up.
 - **Each step of the packer ends, and none panics,** unless a count overflows 64 bits. It took 15.3 million values from one sender, each with a frame of its own every microsecond, to do that. The command then exits with 101.
 
-**Also checked on every run.** Each layout goes through a check before it can be reported, and the command panics if it fails. The check is proved to pass exactly the layouts that obey the rules above, so it's a second line of defense.
+**Also checked on every run.** Each layout goes through a check before it can be reported, and the command panics if it fails. The check is proved to pass exactly the layouts that obey the rules above for layouts and identifiers, so it's a second line of defense.
 
 **Only tested:**
 - That the input that's read is the file that you named, or else standard input.
 - That good input is accepted, that two statements on one line are refused, and what's said about bad input. The proof of reading moves a decimal point just as the code does, so it's the tests that show that `12.5ms` is 12,500 microseconds.
-- The size on the wire of a frame of each length, which the proofs about load take as given.
-- That the printed figures, layouts and lists match the plan. Tests read every part of the report back, for generated trucks that vary their bitrate, identifier, limit, periods, message lengths, receivers and line ends. A script checks the layouts and the total load of a truck with 6,000 values.
+- That an identifier fits in 11 bits when it has to, and that a sender is only refused if it really has too few.
+- The size on the wire of a frame of each length, which the proofs about load and delay take as given.
+- That the formula is safe. No frame takes longer than its delay on a simulated bus.
+- That the printed identifiers are the highest choice, or else the lowest. Tests compare them with every choice, on small buses.
+- That the printed figures, layouts and lists match the plan. Tests read every part of the report back, for generated trucks that vary their bitrate, identifier, limit, periods, message lengths, receivers and line ends. A script checks the layouts and the total load of a truck with 6,000 values. Identifiers, delays and late frames are read back for small, busy buses, and by a script for 6,000 frames on an overloaded one.
 - The numbering of new frames, that they're no faster than they need be, and that whole bytes start on byte boundaries.
-- That nothing hangs or panics in the few lines of `pack` that join its steps, in the check or in writing the report.
+- That nothing hangs or panics in the few lines of `pack` that join its steps, in choosing identifiers and working out delays, in the check or in writing the report.
 - How low the load is. The search matches an exhaustive one on 600 small problems, half of them among 100 gaps that are no help.
 
 NOTES.md has the open questions, and the smaller rules.
