@@ -34,6 +34,7 @@ test "each sender that has too few is found" {
 }
 
 test "identifiers change nothing else in a layout" (sample: Sample) {
+  set_time_limit(120s)  // It packs each truck twice.
   truck = parse_truck(sample.text(has_ids: true))
   layout = choose_ids(truck, pack(truck))
   expect Plan.checked(truck, layout) is not none
