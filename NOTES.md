@@ -1,7 +1,7 @@
 # Notes
 
 ## Open questions
-None.
+- **What if a sealed message is too slow for a value that's in it?** Speeding it up would break rule 14, leaving it would break rule 1, and moving the value would break rule 3. No plan keeps all three, so the file is refused as bad input, at that value's `field` line. The engineer can then ask for the value less often, or unseal the message. Is that what you want?
 
 ## Rules that must always hold
 1. Every value is sent, in one place, at least as often as I asked.
@@ -17,6 +17,8 @@ None.
 11. Given identifiers, a plan with a late frame is never presented as acceptable, and no delay is understated.
 12. No two frames share an identifier. A message keeps its own, and a new frame has one of its sender's free ones.
 13. A plan is never rejected for lateness if another choice of free identifiers would put all its frames on time.
+14. No plan changes a sealed message, or puts a new value in it.
+15. Sealing one message leaves the spare bits of the others open to new values.
 
 ## Other rules
 - A load that equals the limit is acceptable, if its periods divide a week.
