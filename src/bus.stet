@@ -24,6 +24,7 @@ pub data Frame {
   period: Period,
   length: Length = frame_bytes,
   id: Id? = none,
+  is_sealed: Bool = false,  // It's in service, and isn't ours to alter.
 }
 
 pub fn Frame.data_bits(self) -> Int { 8 * @length }

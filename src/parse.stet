@@ -172,7 +172,8 @@ fn Draft.add_statement(edit self, words: [Str], line: Int) {
       }
     }
     ["message", name, sender, period, ..] => {
-      (bytes, id) = length_and_id(words[4..])
+      is_sealed = words[4..].last() is some("sealed")
+      (bytes, id) = length_and_id(words[4..words.size - Int(is_sealed)])
         else fail Mistake { reason: "expected {usage(words)}" }
       if @message_lines.has(name) { fail Mistake { reason: "message {name} is listed twice" } }
       message = Frame {
@@ -181,6 +182,7 @@ fn Draft.add_statement(edit self, words: [Str], line: Int) {
         period: parse_period(period),
         length: if bytes is some(word) { parse_length(word) } else { frame_bytes },
         id: if id is some(word) { parse_new_id(word, line, edit @id_lines) } else { none },
+        is_sealed,
       }
 
       @message_lines[name] = line
@@ -258,7 +260,7 @@ fn usage(words: [Str]) -> Text {
     ["identifier", ..] => "identifier BITS"
     ["limit", ..] => "limit PERCENT%"
     ["value", ..] => "value NAME SENDER WIDTH PERIOD RECEIVER..."
-    ["message", ..] => "message NAME SENDER PERIOD [BYTES] [ID]"
+    ["message", ..] => "message NAME SENDER PERIOD [BYTES] [ID] [sealed]"
     ["free", ..] => "free SENDER ID..."
     ["field", ..] => "field VALUE OFFSET"
     else => "bitrate, identifier, limit, value, message, field or free"

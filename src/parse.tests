@@ -206,7 +206,7 @@ test "any other length is refused at its line" {
   expect complaint("message M engine 1s {word}")
     == `11: expected a length from 0 to 8 bytes, but found "` + word + `"`
   expect complaint("message M engine 1s 2 bytes")
-    == "11: expected message NAME SENDER PERIOD [BYTES] [ID]"
+    == "11: expected message NAME SENDER PERIOD [BYTES] [ID] [sealed]"
 }
 
 test "a field that runs past its message's length is refused, and the message is named" {
@@ -262,7 +262,7 @@ test "anything else in place of an identifier is refused at its line" {
 test "a statement with too few or too many identifiers is refused" {
   expect complaint(each("free", "free struts")) == "11: expected free SENDER ID..."
   expect complaint("message M engine 1s {each("0x1 2", "2 0x1 0x2")}")
-    == "11: expected message NAME SENDER PERIOD [BYTES] [ID]"
+    == "11: expected message NAME SENDER PERIOD [BYTES] [ID] [sealed]"
   expect refused_line("{settings}message M engine 1s 0x1 0x2") == 3
 }
 
@@ -303,4 +303,30 @@ test "a receiver can't be named like an identifier" {
 
 test "but it can have any other name that it could before" {
   expect complaint("value air brakes 8 1s {each("0x", "0X1", "0x1g", "free 4wd")}") == "nothing"
+}
+
+test "a message is sealed by the last word on its line" {
+  (bytes, length) = each(("", 8), ("0", 0), ("8", 8))
+  (word, id) = each(("", none), ("0xab", some(Id(0xAB))))
+  (end, is_sealed) =
+    each(("", false), ("sealed", true), ("sealed# ours", true), ("# sealed", false))
+  expect parse_truck("{settings}message M engine 1s {bytes} {word} {end}").messages
+    == [Frame { name: "M", sender: "engine", period: 1_000_000, length, id, is_sealed }]
+}
+
+test "a seal that's misspelled, repeated or out of place is refused at its line" {
+  start = each("message M engine 1s", "message M engine 1s 2", "message M engine 1s 2 0x1")
+  end = each("Sealed", "SEALED", "seal", "unsealed", "sealed sealed", "sealed 2", "sealed 0x2")
+  expect refused_line("{settings}{start} {end}") == 3
+}
+
+test "a seal can't stand in for a period, or go on another line" {
+  line = each("message M engine sealed", "message M engine sealed 1s", "sealed", "field a 0 sealed")
+  expect refused_line("{settings}value a engine 8 1s\nmessage N engine 1s\n{line}") == 5
+}
+
+test "anything can still be named sealed" {
+  parsed = parse_truck("{settings}value sealed sealed 8 1s sealed\nmessage sealed sealed 1s")
+  expect parsed.messages == [Frame { name: "sealed", sender: "sealed", period: 1_000_000 }]
+  expect parsed.values[0].receivers == [Receiver { name: "sealed" }]
 }

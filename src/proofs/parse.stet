@@ -81,13 +81,18 @@ spec fn gives_message(words: [List<u8>], message: Frame) -> Bool {
     and words[1] == message.name
     and words[2] == message.sender
     and spells_period(words[3], message.period)
-    and if message.id is some(id) {
-      words.size >= 5
-        and gives_length(words[4..words.size - 1], message.length)
-        and spells_id(words[words.size - 1], id)
-    } else {
-      gives_length(words[4..], message.length)
-    }
+    and message.is_sealed == (words.size >= 5 and words[words.size - 1] == "sealed")
+    and gives_length_and_id(words[4..words.size - Int(message.is_sealed)], message)
+}
+
+spec fn gives_length_and_id(words: [List<u8>], message: Frame) -> Bool {
+  if message.id is some(id) {
+    words.size >= 1
+      and gives_length(words[..words.size - 1], message.length)
+      and spells_id(words[words.size - 1], id)
+  } else {
+    gives_length(words, message.length)
+  }
 }
 
 spec fn gives_length(words: [List<u8>], length: Int) -> Bool {
