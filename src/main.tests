@@ -478,3 +478,19 @@ test "a message that's sped up is timed at its new period" with scenarios {
     }
   })
 }
+
+test "a sealed message that would have to be sped up gets no plan" with scenarios {
+  with_tool(() => {
+    truck = """
+      bitrate 250000
+      limit 10%
+      message EEC1 engine 20ms sealed
+        field engine_speed 24
+      value engine_speed engine 16 10ms dash
+      """
+    expect run_command("", input: truck) == refusal(
+      "line 4: engine_speed is needed more often than EEC1 is sent, "
+        + "and a sealed message can't be sped up"
+    )
+  })
+}

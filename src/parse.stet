@@ -332,6 +332,13 @@ fn put_in_service(
     fail Mistake { reason: "{name} runs past the end of {message.name}" }
   }
 
+  if message.is_sealed and value.period < message.period {
+    fail Mistake {
+      reason: "{name} is needed more often than {message.name} is sent, "
+        + "and a sealed message can't be sped up",
+    }
+  }
+
   mask = field_mask(place.offset, value.width)
   if taken[place.frame] & mask != 0 {
     fail Mistake { reason: "{name} overlaps another field of {message.name}" }

@@ -325,6 +325,17 @@ test "a seal can't stand in for a period, or go on another line" {
   expect refused_line("{settings}value a engine 8 1s\nmessage N engine 1s\n{line}") == 5
 }
 
+test "a sealed message that's too slow for one of its values is refused at that field" {
+  (period, is_too_slow) = each(("12.499ms", false), ("12.5ms", false), ("12.501ms", true))
+  expect complaint("message M engine {period}\nfield oil 0") == "nothing"
+  expect complaint("message M engine {period} sealed\nfield oil 0")
+    == if is_too_slow {
+      "12: oil is needed more often than M is sent, and a sealed message can't be sped up"
+    } else {
+      "nothing"
+    }
+}
+
 test "anything can still be named sealed" {
   parsed = parse_truck("{settings}value sealed sealed 8 1s sealed\nmessage sealed sealed 1s")
   expect parsed.messages == [Frame { name: "sealed", sender: "sealed", period: 1_000_000 }]

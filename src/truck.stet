@@ -31,14 +31,18 @@ pub fn Truck.has_ids(self) -> Bool {
   not @free.is_empty() or @messages.first()?.id is not none
 }
 
-// The layout in service obeys the rules, apart from periods, which a plan can mend.
+// The layout in service obeys the rules, apart from the periods of messages that aren't sealed,
+// which a plan can mend.
 pub spec fn Truck.is_consistent(self) -> Bool {
   has_distinct_names(@messages) and are_laid_out(@values, @messages)
 }
 
 pub spec fn are_laid_out(values: [Value], messages: [Frame]) -> Bool {
   are_disjoint(values, places_in_service(values)) and every value in values {
-    if value.in_service is some(place) { fits(value, place, messages) }
+    if value.in_service is some(place) {
+      fits(value, place, messages)
+        and if messages[place.frame].is_sealed { messages[place.frame].period <= value.period }
+    }
   }
 }
 
