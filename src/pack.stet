@@ -196,6 +196,7 @@ fn group_by_sender(truck: Truck, frames: [Frame]) -> List<Sender> {
 
     invariant has_new_values(senders, truck.values, truck.values.size)
 
+    if frame.is_sealed { continue }
     edit sender = senders.get(frame.sender) else continue
     gaps = find_gaps(index, frame.period, taken[index] | past_end_mask(frame.length))
     prove every gap in gaps {

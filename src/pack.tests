@@ -36,6 +36,50 @@ test "a message with no fields is all spare" {
   expect packed("message M engine 1s\nvalue a engine 64 1s") == ["M 1000ms 0"]
 }
 
+test "a sealed message takes no new value, and its sender's others still do" {
+  (first, second, place) = each(
+    ("", "sealed", "A 1000ms 0"),
+    ("sealed", "", "B 1000ms 0"),
+    ("sealed", "sealed", "engine.1 1000ms 0"),
+  )
+  messages = "message A engine 1s {first}\nmessage B engine 1s {second}"
+  expect packed("{messages}\nvalue a engine {each(1, 64)} 1s") == [place]
+}
+
+// The same truck with nothing sealed, and a dummy value in each bit that a sealed message has
+// spare.
+fn with_dummies(truck: Truck) -> Truck {
+  var filled = truck
+  for frame, edit message in filled.messages {
+    if not message.is_sealed { continue }
+    message.is_sealed = false
+    for offset in 0..8 * message.length {
+      is_used = truck.values.any(value => {
+        place = value.in_service else return false
+        place.frame == frame and place.offset <= offset < place.offset + value.width
+      })
+
+      if is_used { continue }
+      filled.values.push(Value {
+        name: "dummy{frame}.{offset}",
+        sender: message.sender,
+        width: 1,
+        period: message.period,
+        in_service: Place { frame, offset },
+      })
+    }
+  }
+
+  filled
+}
+
+test "sealing a message gives the same layout as filling it with dummy values" (sample: Sample) {
+  truck = parse_truck(sample.text())
+  (sealed, filled) = (pack(truck), pack(with_dummies(truck)))
+  expect sealed.places == filled.places[..truck.values.size]
+  expect sealed.frames.map(frame => Frame { ..frame, is_sealed: false }) == filled.frames
+}
+
 test "a short message is filled up to its last bit, and no further" {
   (length, width) = (each(0..=8), each(1..=64))
   expect packed("message M engine 1s {length}\nvalue a engine {width} 1s")[0]
@@ -77,6 +121,7 @@ test "whole bytes are only off a boundary if both ends of their gap are" (sample
 
 test "a new frame doesn't take the name of a message in service" {
   expect packed("message engine.1 engine 1s\nvalue a engine 8 10ms") == ["engine.2 10ms 0"]
+  expect packed("message engine.1 engine 1s sealed\nvalue a engine 8 1s") == ["engine.2 1000ms 0"]
 }
 
 test "values are swapped to save a frame" {

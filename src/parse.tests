@@ -56,6 +56,7 @@ test "a generated truck reads back, however it's written" (generated: Sample) {
     sender: generated.messages[i].sender.name,
     period: generated.messages[i].period.micros(),
     length: generated.messages[i].length(),
+    is_sealed: generated.messages[i].is_sealed,
   })
 
   expect parsed.values == generated.listed().map(entry => Value {

@@ -23,6 +23,7 @@ pub spec fn obeys_rules(truck: Truck, layout: Layout) -> Bool {
     and keeps_messages(truck.messages, layout.frames)
     and adds_only_full_frames(truck.messages, layout.frames)
     and speeds_up_only_as_needed(truck, layout.frames)
+    and leaves_sealed_alone(truck, layout)
     and has_distinct_names(layout.frames)
     and has_no_overlap(truck.values, layout.places)
 }
@@ -44,6 +45,7 @@ pub spec fn keeps_messages(messages: [Frame], frames: [Frame]) -> Bool {
       and frames[i].sender == message.sender
       and frames[i].length == message.length
       and frames[i].id == message.id
+      and frames[i].is_sealed == message.is_sealed
       and frames[i].period <= message.period
   }
 }
@@ -62,6 +64,17 @@ pub spec fn speeds_up_only_as_needed(truck: Truck, frames: [Frame]) -> Bool {
 
 spec fn calls_for(value: Value, message: Int, period: Int) -> Bool {
   value.in_service is some(place) and place.frame == message and value.period == period
+}
+
+// A sealed message is the same in every way, and has only the values that it has today.
+spec fn leaves_sealed_alone(truck: Truck, layout: Layout) -> Bool {
+  every i, message in truck.messages {
+    if message.is_sealed {
+      layout.frames.get(i) == message and every k, place in layout.places {
+        if place.frame == i { truck.values.get(k)?.in_service == place }
+      }
+    }
+  }
 }
 
 // No bit of any frame belongs to two values.
@@ -107,7 +120,8 @@ pub fn Plan.checked(take truck: Truck, take layout: Layout) -> Plan? {
     frame = layout.frames[i]
     if frame.name != message.name or frame.sender != message.sender { return none }
     if frame.length != message.length or frame.period > message.period { return none }
-    if frame.id != message.id { return none }
+    if frame.id != message.id or frame.is_sealed != message.is_sealed { return none }
+    if message.is_sealed and frame.period != message.period { return none }
   }
 
   for i in truck.messages.size..layout.frames.size {
@@ -120,6 +134,9 @@ pub fn Plan.checked(take truck: Truck, take layout: Layout) -> Plan? {
     if frame.sender != value.sender or frame.period > value.period { return none }
     if place.offset + value.width > frame.data_bits() { return none }
     if value.in_service is some(fixed) and fixed != place { return none }
+    if value.in_service is none and truck.messages.get(place.frame)?.is_sealed == true {
+      return none
+    }
   }
 
   if not are_periods_needed(truck, layout.frames) { return none }

@@ -93,6 +93,26 @@ test "a message is sped up only as far as a value in service in it needs" {
   expect (Plan.checked(truck, layout) is not none) == (hurried == 0 and period == 10_000)
 }
 
+test "a sealed message takes no new value, and the others still may" {
+  // Value 1 is new to the first message, and the second is empty.
+  index = each(0, 1)
+  var truck = sample_truck(), layout = sample_layout()
+  truck.messages[index].is_sealed = true
+  expect Plan.checked(truck, layout) is none
+  layout.frames[index].is_sealed = true
+  expect (Plan.checked(truck, layout) is not none) == (index == 1)
+}
+
+test "a sealed message isn't sped up, even for a value that's in it" {
+  is_sealed = each(false, true)
+  var truck = sample_truck(), layout = sample_layout()
+  truck.values[1].in_service = layout.places[1]
+  truck.messages[0].period = 50_000
+  truck.messages[0].is_sealed = is_sealed
+  layout.frames[0].is_sealed = is_sealed
+  expect (Plan.checked(truck, layout) is none) == is_sealed
+}
+
 test "no two frames share a name" {
   name = each("EEC1", "idle", "new", "other")
   frame = Frame { name, sender: "hoist", period: 20_000 }

@@ -117,6 +117,16 @@ test "a message's period changes only for a value that's in service in it" (samp
   }
 }
 
+test "a sealed message keeps its period, and has no new value" (sample: Sample) {
+  frames = read_frames(printed(sample))
+  for index, message in sample.messages {
+    if not message.is_sealed { continue }
+    expect frames[index].micros == message.period.micros()
+    expect frames[index].fields.map(field => field.value)
+      == sample.listed().filter(entry => entry.in_service?.0 == index).map(entry => entry.name)
+  }
+}
+
 test "a message keeps its length, and a new frame has 8 bytes" (sample: Sample) {
   for index, frame in read_frames(printed(sample)) {
     expect frame.length == (sample.messages.get(index)?.length() else 8)

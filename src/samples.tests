@@ -55,6 +55,7 @@ pub data SampleMessage {
   sender: Unit,
   period: SamplePeriod,
   stated_length: SampleLength?,
+  is_sealed: Bool,
   fields: List<(Spacing, SampleValue)>,
 }
 
@@ -94,14 +95,16 @@ pub fn Sample.message_name(self, index: Int) -> Text {
 // A value as it's listed. `in_service` has its message's index and its offset.
 pub data Listed { name: Text, value: SampleValue, in_service: (Int, Int)? }
 
-// A field that doesn't fit in its message is listed as a new value.
+// A field that doesn't fit in its message, or is too fast for a sealed one, is listed as a new
+// value.
 pub fn Sample.listed(self) -> List<Listed> {
   var listed = List<Listed>()
   for index, message in @messages {
     var end = 0
     for (spacing, value) in message.fields {
       offset = end + spacing
-      fits = offset + value.width <= 8 * message.length()
+      is_too_fast = message.is_sealed and value.period.micros() < message.period.micros()
+      fits = offset + value.width <= 8 * message.length() and not is_too_fast
       if fits { end = offset + value.width }
       listed.push(Listed {
         name: "v{listed.size}",
@@ -133,7 +136,8 @@ pub fn Sample.text(self, has_ids: Bool = false) -> Text {
     start = "message {@message_name(index)} {message.sender} {@style.period(message.period)}"
     length = if message.stated_length is some(bytes) { " {bytes}" } else { "" }
     id = if has_ids { " 0x{(2 * index + 1).hex(1)}" } else { "" }
-    messages.push(start + length + id)
+    seal = if message.is_sealed { " sealed" } else { "" }
+    messages.push(start + length + id + seal)
     for entry in listed {
       if entry.in_service is some((frame, offset)) and frame == index {
         messages.push("  field {entry.name} {offset}")
