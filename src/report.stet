@@ -68,6 +68,7 @@ fn heading(plan: Plan, index: Size) -> Text {
   frame = plan.layout.frames[index]
   status = match plan.truck.messages.get(index) {
     none => "new"
+    some(before) if before.is_sealed => "in service, sealed"
     some(before) if before.period == frame.period => "in service"
     some(before) => "in service, sped up from {millis(before.period)}"
   }

@@ -113,7 +113,8 @@ test "a message's period changes only for a value that's in service in it" (samp
     expect frame.name == sample.message_name(index) and frame.sender == message.sender.name
     expect frame.micros == needed_micros(sample, index)
     change = if frame.micros == before { "" } else { ", sped up from {in_millis(before)}" }
-    expect frame.status == "(in service{change})"
+    seal = if message.is_sealed { ", sealed" } else { "" }
+    expect frame.status == "(in service{change}{seal})"
   }
 }
 

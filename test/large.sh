@@ -19,8 +19,9 @@ BEGIN {
     width = 24 + draw(25)
     offset = draw(17)
     print "value old" i, sender, width, period, "gearbox"
-    # Every other message is only as long as its field needs.
-    print "message m" i, sender, period, (i % 2 ? int((offset + width + 7) / 8) : "")
+    # Every other message is only as long as its field needs, and every fifth is sealed.
+    bytes = i % 2 ? int((offset + width + 7) / 8) : ""
+    print "message m" i, sender, period, bytes, (i % 5 ? "" : "sealed")
     print "field old" i, offset
   }
 }' > truck
@@ -31,7 +32,8 @@ BEGIN {
 awk 'function fail(why) { print why ": " $0; failed = 1; exit 1 }
 FILENAME == "truck" {
   if ($1 == "value") { sender[$2] = $3; width[$2] = $4; period[$2] = $5 + 0; unsent++ }
-  if ($1 == "message") { message = $2; if (NF == 5) stated[$2] = $5 }
+  if ($1 == "message") { message = $2; if ($5 ~ /^[0-8]$/) stated[$2] = $5 }
+  if ($1 == "message" && $NF == "sealed") sealed[$2] = $4 + 0
   if ($1 == "field") fixed[$2] = message " " $3
   next
 }
@@ -40,6 +42,8 @@ $2 == "from" {
   frame = $1; from = $3; every = $5 + 0; free = 0
   bytes = $6 == "load" ? 8 : $6
   if (bytes != (frame in stated ? stated[frame] : 8)) fail("the wrong length")
+  if ((frame in sealed) != ($NF == "sealed)")) fail("the wrong status")
+  if (frame in sealed && every != sealed[frame]) fail("a sealed message has a new period")
   wire_bits += 10000 / every * (80 + 10 * bytes)
 }
 $2 == "to" && $1 != "dash," { fail("this receiver has nothing new to read") }
@@ -50,6 +54,7 @@ $1 == "bits" {
   if (ends[2] >= 8 * bytes) fail("past the end")
   if (ends[1] < free || ends[2] - ends[1] + 1 != width[$3]) fail("in the wrong bits")
   if ($3 in fixed && fixed[$3] != frame " " ends[1]) fail("moved")
+  if (frame in sealed && !($3 in fixed)) fail("new to a sealed message")
   free = ends[2] + 1
   unsent--
 }
