@@ -23,6 +23,9 @@ type Sender { name: Text, items: List<Item> = [], gaps: List<Gap> = [] }
 // A layout that obeys the rules so far, though some values have no place yet.
 type Draft { frames: List<Frame>, names: Set<Text>, places: List<Place?>, truck: ProofOnly<Truck> }
   claim keeps_messages(@truck.messages, @frames) and speeds_up_only_as_needed(@truck, @frames)
+  claim every i, message in @truck.messages {
+    if message.is_sealed { @frames.get(i) == message }
+  }
   claim adds_only_full_frames(@truck.messages, @frames)
   claim every i in @truck.messages.size..@frames.size { @frames[i].id is none }
   claim has_distinct_names(@frames) and every frame in @frames { @names.has(frame.name) }
@@ -145,6 +148,10 @@ fn frames_in_service(truck: Truck) -> List<Frame> {
   proved require truck.is_consistent()
   claim result.size == truck.messages.size and keeps_messages(truck.messages, result)
   claim speeds_up_only_as_needed(truck, result)
+  claim every i, message in truck.messages {
+    if message.is_sealed { result[i] == message }
+  }
+
   claim are_carried(truck.values, places_in_service(truck.values), result)
 
   var frames = truck.messages

@@ -121,7 +121,6 @@ pub fn Plan.checked(take truck: Truck, take layout: Layout) -> Plan? {
     if frame.name != message.name or frame.sender != message.sender { return none }
     if frame.length != message.length or frame.period > message.period { return none }
     if frame.id != message.id or frame.is_sealed != message.is_sealed { return none }
-    if message.is_sealed and frame.period != message.period { return none }
   }
 
   for i in truck.messages.size..layout.frames.size {
@@ -134,12 +133,10 @@ pub fn Plan.checked(take truck: Truck, take layout: Layout) -> Plan? {
     if frame.sender != value.sender or frame.period > value.period { return none }
     if place.offset + value.width > frame.data_bits() { return none }
     if value.in_service is some(fixed) and fixed != place { return none }
-    if value.in_service is none and truck.messages.get(place.frame)?.is_sealed == true {
-      return none
-    }
   }
 
   if not are_periods_needed(truck, layout.frames) { return none }
+  if not are_seals_kept(truck, layout) { return none }
   if not are_names_distinct(layout.frames) { return none }
   if not are_apart(truck.values, layout.places, layout.frames.size) { return none }
   if not are_ids_allowed(truck, layout.frames) { return none }
@@ -163,6 +160,23 @@ fn are_periods_needed(truck: Truck, frames: [Frame]) -> Bool {
 
   for i, message in truck.messages {
     if frames[i].period != message.period and not needs.has((i, frames[i].period)) { return false }
+  }
+
+  true
+}
+
+fn are_seals_kept(truck: Truck, layout: Layout) -> Bool {
+  proved require truck.messages.size <= layout.frames.size
+  proved require layout.places.size == truck.values.size
+  claim result == leaves_sealed_alone(truck, layout)
+
+  for i, message in truck.messages {
+    if message.is_sealed and layout.frames[i] != message { return false }
+  }
+
+  for i, place in layout.places {
+    message = truck.messages.get(place.frame) else continue
+    if message.is_sealed and truck.values[i].in_service != place { return false }
   }
 
   true

@@ -1,17 +1,20 @@
 // Terms and lemmas for the proof that the packer's layout obeys the rules.
 part of pack
 
-// Each value that has a place is sent properly there, and each value in service has its own.
+// Each value that has a place is sent properly there, and each value in service has its own. No
+// other is in a sealed message.
 spec fn are_carried(values: [Value], places: [Place?], frames: [Frame]) -> Bool {
   places.size == values.size and every i, value in values {
     (value.in_service is none or value.in_service == places[i])
       and if places[i] is some(place) {
-        fits(value, place, frames) and frames[place.frame].period <= value.period
+        fits(value, place, frames)
+          and frames[place.frame].period <= value.period
+          and (value.in_service is not none or not frames[place.frame].is_sealed)
       }
   }
 }
 
-// The gap is an unused part of one of this sender's frames.
+// The gap is an unused part of one of this sender's frames, which isn't sealed.
 spec fn is_spare(
   gap: Gap,
   sender: Text,
@@ -22,6 +25,7 @@ spec fn is_spare(
   Place { frame, offset } = gap.start
   frame < frames.size
     and frames[frame].sender == sender
+    and not frames[frame].is_sealed
     and frames[frame].period == gap.period
     and offset + gap.width <= 8 * frames[frame].length
     and is_clear(values, places, frame, offset, offset + gap.width)
