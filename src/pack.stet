@@ -177,6 +177,9 @@ fn group_by_sender(truck: Truck, frames: [Frame]) -> List<Sender> {
     }
   }
 
+  // Sealing one message leaves the others open: the search gets all of their spare bits.
+  claim every sender in result { sender.has_all_gaps(truck.values, frames, frames.size) }
+
   var senders = Map<Text, Sender>(), taken = List.filled(frames.size, u64(0))
   for index, value in truck.values {
     invariant every name, sender in senders {
@@ -185,6 +188,7 @@ fn group_by_sender(truck: Truck, frames: [Frame]) -> List<Sender> {
 
     invariant has_new_values(senders, truck.values, index)
     invariant taken.size == frames.size and marks_fields(taken, truck.values, index)
+    invariant marks_only_fields(taken, truck.values)
 
     if value.in_service is some(place) {
       taken[place.frame] |= field_mask(place.offset, value.width)
@@ -202,6 +206,7 @@ fn group_by_sender(truck: Truck, frames: [Frame]) -> List<Sender> {
     }
 
     invariant has_new_values(senders, truck.values, truck.values.size)
+    invariant every _, sender in senders { sender.has_all_gaps(truck.values, frames, index) }
 
     if frame.is_sealed { continue }
     edit sender = senders.get(frame.sender) else continue
@@ -210,6 +215,13 @@ fn group_by_sender(truck: Truck, frames: [Frame]) -> List<Sender> {
       is_spare(gap, frame.sender, truck.values, places_in_service(truck.values), frames)
     } by {
       unmarked_bits_are_clear(taken, truck.values, gap.start, gap.width)
+    }
+
+    prove every run: Gap {
+      if run.start.frame == index
+          and is_spare(run, frame.sender, truck.values, places_in_service(truck.values), frames) {
+        avoids(run, taken[index] | past_end_mask(frame.length))
+      }
     }
 
     sender.gaps.append(gaps)
@@ -225,6 +237,10 @@ fn find_gaps(frame: Size, period: Period, taken: u64) -> List<Gap> {
     gap.start.frame == frame and gap.period == period and avoids(gap, taken)
   }
 
+  claim every run: Gap {
+    if run.start.frame == frame and avoids(run, taken) { is_inside_one(run, result) }
+  }
+
   var gaps = List<Gap>(), spare = ~taken
   while spare != 0 {
     decreases 64 - spare.trailing_zeros()
@@ -236,9 +252,24 @@ fn find_gaps(frame: Size, period: Period, taken: u64) -> List<Gap> {
         and gap.start.offset + gap.width <= spare.trailing_zeros()
     }
 
+    invariant every run: Gap {
+      if run.start.frame == frame and avoids(run, taken) {
+        is_inside_one(run, gaps) or avoids(run, ~spare)
+      }
+    }
+
     offset = spare.trailing_zeros()
     width = (~(spare >> offset)).trailing_zeros()
     proof lowest_run(spare, taken, offset, width)
+    prove every run: Gap {
+      if avoids(run, ~spare) {
+        (offset <= run.start.offset and run.start.offset + run.width <= offset + width)
+          or avoids(run, ~(spare ^ field_mask(offset, width)))
+      }
+    } by {
+      lowest_run_is_whole(spare, offset, width, run)
+    }
+
     gaps.push(Gap { start: Place { frame, offset }, width, period })
     spare ^= field_mask(offset, width)
   }

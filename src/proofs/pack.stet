@@ -63,6 +63,36 @@ spec fn Sender.has_value(self, value: Int) -> Bool {
   any item in @items { item.value == value }
 }
 
+// Each run of spare bits that the sender has in the first `count` frames is inside one of its gaps.
+spec fn Sender.has_all_gaps(self, values: [Value], frames: [Frame], count: Int) -> Bool {
+  every run: Gap {
+    if run.start.frame < count and is_spare(run, @name, values, places_in_service(values), frames) {
+      is_inside_one(run, @gaps)
+    }
+  }
+}
+
+spec fn is_inside_one(run: Gap, gaps: [Gap]) -> Bool {
+  any gap in gaps {
+    gap.start.frame == run.start.frame
+      and gap.start.offset <= run.start.offset
+      and run.start.offset + run.width <= gap.start.offset + gap.width
+  }
+}
+
+// Each bit that's set in `taken` belongs to a value in service.
+spec fn marks_only_fields(taken: [u64], values: [Value]) -> Bool {
+  every frame, bits in taken {
+    every bit in 0..64 {
+      if has_bit(bits, bit) {
+        any value in values {
+          value.in_service is some(place) and not misses(place, value.width, frame, bit, bit + 1)
+        }
+      }
+    }
+  }
+}
+
 spec fn has_new_values(senders: Map<Text, Sender>, values: [Value], count: Int) -> Bool {
   every i, value in values {
     if i < count and value.in_service is none {
@@ -136,4 +166,17 @@ proof fn lowest_run(spare: u64, taken: u64, offset: Int, width: Int) {
   } by bits
 
   claim (spare ^ field_mask(offset, width)).trailing_zeros() >= offset + width by bits
+}
+
+// Any other run of spare bits is inside the lowest, or is untouched when that's removed.
+proof fn lowest_run_is_whole(spare: u64, offset: Int, width: Int, run: Gap) {
+  require spare != 0, offset == spare.trailing_zeros()
+  require width == (~(spare >> offset)).trailing_zeros(), width >= 1, offset + width <= 64
+  require avoids(run, ~spare)
+  claim (offset <= run.start.offset and run.start.offset + run.width <= offset + width)
+    or avoids(run, ~(spare ^ field_mask(offset, width)))
+
+  prove every bit in 0..64 {
+    if bit < offset or bit == offset + width { has_bit(~spare, bit) }
+  } by bits
 }
