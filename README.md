@@ -1,6 +1,6 @@
 # framepack
 
-Groups a haul truck's sensor values into periodic classic CAN frames. It fills the spare bits of the messages in service, forms new 8-byte frames for the rest, and then moves and swaps the new values to cut the traffic. It prints the total load, the receivers that need new software, and each frame's layout. If you give it identifiers, it also chooses those of the new frames, and checks that no frame can be late.
+Groups a haul truck's sensor values into periodic classic CAN frames. It fills the spare bits of the messages in service, unless they're sealed, forms new 8-byte frames for the rest, and then moves and swaps the new values to cut the traffic. It prints the total load, the receivers that need new software, and each frame's layout. If you give it identifiers, it also chooses those of the new frames, and checks that no frame can be late.
 
     stet build -o tmp/framepack
     tmp/framepack examples/haul.truck
@@ -37,13 +37,13 @@ This is examples/haul.truck:
 | `limit PERCENT%` | The highest acceptable load, from 0% to 100%, with up to two decimal places. Required. |
 | `identifier BITS` | The size of a CAN identifier: 11, or 29, which is the default. |
 | `value NAME SENDER WIDTH PERIOD RECEIVER...` | A value of 1 to 64 bits, and the longest period at which it may be sent, such as `12.5ms` or `1s`. Put `+` before a receiver that doesn't yet read a value that's in service. |
-| `message NAME SENDER PERIOD [BYTES] [ID]` | A message in service, with 0 to 8 bytes of data, or 8 if that's left out, and the identifier that it keeps. Its `field` lines follow it. |
+| `message NAME SENDER PERIOD [BYTES] [ID] [sealed]` | A message in service, with 0 to 8 bytes of data, or 8 if that's left out, and the identifier that it keeps. If it's `sealed`, no plan may alter it. Its `field` lines follow it. |
 | `field VALUE OFFSET` | A value that's in that message, starting at a bit from 0 to 63. It has to end within the message's length. A value that's in no message is new. |
 | `free SENDER ID...` | One or more identifiers that this sender's new frames may take, in any order. Several lines add up. |
 
 An ID is `0x` and hex digits of either case, up to 0x1FFFFFFF, or 0x7FF if the file says `identifier 11` anywhere. No identifier may be given twice. If a file has any ID, every message needs one.
 
-Any bit within a message's length that no field covers may be given to a new value. So list counters, checksums and reserved bits as values with no receivers. Names are made of ASCII letters, digits, `_`, `-` and `.`, and `#` begins a comment, even in the middle of a word. If you join files, see that each ends with a line break, or a comment on its last line will hide the next file's first statement.
+Any bit within a message's length that no field covers may be given to a new value, unless the message is sealed. So list counters, checksums and reserved bits as values with no receivers. Names are made of ASCII letters, digits, `_`, `-` and `.`, and `#` begins a comment, even in the middle of a word. If you join files, see that each ends with a line break, or a comment on its last line will hide the next file's first statement.
 
 ## Output
 
@@ -73,6 +73,21 @@ The heading of a message under 8 bytes gives its length, as in `AIR1 from brakes
 The load counts each frame at its longest on the wire, which is 80 bits, or 55 with 11-bit identifiers, plus 10 for each byte.
 
 The search is a heuristic, so a better plan may exist, even when this one is rejected. The same input always gets the same plan. The search takes up to about two milliseconds for each new value, and senders are planned in parallel: 6,000 values from 12 senders take about two seconds on four cores.
+
+## Sealing a message
+Seal a message that isn't yours to alter, because a standard or a supplier defines it. Otherwise a new value may land in its spare bits, where a dealer's service tool would read it as something else. End its line with `sealed`, in lower case:
+
+    message EEC1 engine 20ms sealed
+      field torque 16
+      field engine_speed 24
+
+It then goes out exactly as it does today, and takes no new value. Those go in the sender's other messages, or in new frames, which add to the load. You needn't list its fields, or fill its gaps with dummy values. It's printed in its usual place:
+
+    EEC1 from engine every 20ms, load 3.20% (in service, sealed)
+
+A sealed message counts toward the load, holds up other frames and can be late, like any other. A receiver marked with `+` may start to read one of its values.
+
+It's never sped up. So if one of its values is needed more often than it's sent, there's no plan, and that `field` line is refused as bad input. Ask for the value less often, or unseal the message.
 
 ## Identifiers and delays
 For a file with IDs, the second line lists the frames that can be late, or says `(none)`. Each heading gives the frame's identifier, and its delay or `late`. Any late frame rejects the plan:
@@ -105,13 +120,15 @@ For 6,000 frames, this work takes under three seconds on the worst overloaded bu
 
 ## What's proved, and what isn't
 **Proved:**
-- **No statement is lost in reading.** All the text that's read is split into lines, at each LF, CR LF and lone CR. If it's accepted, each setting, value, receiver, message, field and identifier on those lines is in the truck as it's written. The truck has no more values, messages or fields than there are lines for, no free identifier that isn't listed, and no two values that share a name. No identifier is in it twice, and if it has any, every message has one.
+- **No statement is lost in reading.** All the text that's read is split into lines, at each LF, CR LF and lone CR. If it's accepted, each setting, value, receiver, message, field and identifier on those lines is in the truck as it's written, and a message is sealed exactly when its line says so. The truck has no more values, messages or fields than there are lines for, no free identifier that isn't listed, and no two values that share a name. No identifier is in it twice, and if it has any, every message has one.
 - **The packer's layout obeys the rules,** for every truck that's accepted:
   - Each value has one place, in a frame of its own sender that's sent at least as often as the value requires.
   - Each value in service has the same message and offset.
   - Each message in service has the same name, sender and length, and isn't slowed. It's only sped up as far as a value that's in service in it requires.
+  - A sealed message is the same in every way, its period included, and has no new value.
   - Each new frame has 8 bytes.
   - No two fields share a bit, none runs past its frame's length, and no two frames share a name.
+- **Sealing one message leaves the others open.** For each sender with a new value, the search is given every run of spare bits, whole, in each of its messages that isn't sealed. That the search makes good use of them is only tested.
 - **A plan that's over the limit is never presented as acceptable.** The report begins with `ACCEPTABLE`, and a run that reads a truck exits with 0, only if the plan for that truck is within the load limit, with each frame counted at its own length. Exit code 0 also means that the whole report was written, and only the report and `--help` go to standard output. A plan that's within the limit and has no late frame is never rejected, provided that its periods divide a week, as the usual ones do.
 - **Given identifiers, a plan with a late frame is never presented as acceptable.** Each delay in the plan is exactly the formula's, so none is understated, and a frame is marked late exactly when the formula says so. In an acceptable plan, no value's frame has a delay above that value's period.
 - **No two frames share an identifier.** A message keeps its own, and a new frame has one of its sender's free ones. Choosing them keeps all the rules for the layout.
@@ -129,9 +146,9 @@ For 6,000 frames, this work takes under three seconds on the worst overloaded bu
 - The size on the wire of a frame of each length, which the proofs about load and delay take as given.
 - That the formula is safe. No frame takes longer than its delay on a simulated bus.
 - That the printed identifiers are the highest choice, or else the lowest. Tests compare them with every choice, on small buses.
-- That the printed figures, layouts and lists match the plan. Tests read every part of the report back, for generated trucks that vary their bitrate, identifier, limit, periods, message lengths, receivers and line ends. A script checks the layouts and the total load of a truck with 6,000 values. Identifiers, delays and late frames are read back for small, busy buses, and by a script for 6,000 frames on an overloaded one.
+- That the printed figures, layouts and lists match the plan. Tests read every part of the report back, for generated trucks that vary their bitrate, identifier, limit, periods, message lengths, seals, receivers and line ends. A script checks the layouts and the total load of a truck with 6,000 values. Identifiers, delays and late frames are read back for small, busy buses, and by a script for 6,000 frames on an overloaded one.
 - The numbering of new frames, that they're no faster than they need be, and that whole bytes start on byte boundaries.
 - That nothing hangs or panics in the few lines of `pack` that join its steps, in choosing identifiers and working out delays, in the check or in writing the report.
-- How low the load is. The search matches an exhaustive one on 600 small problems, half of them among 100 gaps that are no help.
+- How low the load is. The search matches an exhaustive one on 600 small problems, half of them among 100 gaps that are no help. On generated trucks, sealing a message gives the same layout as filling its gaps with dummy values.
 
 NOTES.md has the open questions, and the smaller rules.
