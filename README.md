@@ -119,36 +119,41 @@ For 6,000 frames, this work takes under three seconds on the worst overloaded bu
 - **A layout isn't changed to mend a late frame.** Only the new frames' identifiers are chosen for timing.
 
 ## What's proved, and what isn't
+The proofs cover the plan that the command works out, the report's first word and the exit code. That the rest of the report shows that plan faithfully is only tested.
+
 **Proved:**
-- **No statement is lost in reading.** All the text that's read is split into lines, at each LF, CR LF and lone CR. If it's accepted, each setting, value, receiver, message, field and identifier on those lines is in the truck as it's written, and a message is sealed exactly when its line says so. The truck has no more values, messages or fields than there are lines for, no free identifier that isn't listed, and no two values that share a name. No identifier is in it twice, and if it has any, every message has one.
-- **The packer's layout obeys the rules,** for every truck that's accepted:
+- **No statement is lost in reading.** If the input is accepted, each setting, value, receiver, message, field and identifier in it is taken as it's written, and no value, message, field or free identifier is made up. A message is sealed exactly when its line says so. No two values share a name, no identifier is given twice, and if there are any, every message has one.
+- **Every plan's layout obeys these rules:**
   - Each value has one place, in a frame of its own sender that's sent at least as often as the value requires.
-  - Each value in service has the same message and offset.
-  - Each message in service has the same name, sender and length, and isn't slowed. It's only sped up as far as a value that's in service in it requires.
-  - A sealed message is the same in every way, its period included, and has no new value.
+  - Each value in service keeps its message and offset.
+  - Each message in service keeps its name, sender and length, and isn't slowed. It's only sped up as far as a value that's already in it requires.
+  - A sealed message doesn't change in any way, and takes no new value.
   - Each new frame has 8 bytes.
   - No two fields share a bit, none runs past its frame's length, and no two frames share a name.
-- **Sealing one message leaves the others open.** For each sender with a new value, the search is given every run of spare bits, whole, in each of its messages that isn't sealed. That the search makes good use of them is only tested.
-- **A plan that's over the limit is never presented as acceptable.** The report begins with `ACCEPTABLE`, and a run that reads a truck exits with 0, only if the plan for that truck is within the load limit, with each frame counted at its own length. Exit code 0 also means that the whole report was written, and only the report and `--help` go to standard output. A plan that's within the limit and has no late frame is never rejected, provided that its periods divide a week, as the usual ones do.
-- **Given identifiers, a plan with a late frame is never presented as acceptable.** Each delay in the plan is exactly the formula's, so none is understated, and a frame is marked late exactly when the formula says so. In an acceptable plan, no value's frame has a delay above that value's period.
-- **No two frames share an identifier.** A message keeps its own, and a new frame has one of its sender's free ones. Choosing them keeps all the rules for the layout.
-- **A plan is never rejected for lateness if another choice of free identifiers would put all its frames on time.** The proof covers every choice in which each sender's identifiers rise with its frames' numbering. That no other order does better is only tested.
+- **Sealing one message leaves the others open.** The search is offered every spare bit in the sender's messages that aren't sealed. That it then uses them is only tested.
+- **A plan that's over the limit is never presented as acceptable,** with each frame counted at its own length. It gets neither `ACCEPTABLE` nor exit code 0.
+- **Given identifiers, a plan with a late frame is never presented as acceptable.** Each delay, and whether a frame is late, is exactly what the formula above gives. So in an acceptable plan, no value's delay is above its period. That the formula never understates a delay is only tested, on a simulated bus.
+- **Any other plan is accepted,** provided that its periods divide a week, as the usual ones do.
+- **Exit code 0 means that the whole report was written,** unless you asked for `--help`. Nothing else goes to standard output.
+- **No two frames share an identifier.** A message keeps its own, and a new frame has one of its sender's free ones.
+- **A plan is never rejected for lateness if another choice of free identifiers would put all its frames on time.** That's proved for the choices in which each sender's identifiers rise with its frames' numbering, and only tested for other orders. It covers just the layout that was found, and another layout may be on time.
 - **No plan is printed for a bitrate above 1,000,000.**
-- **The lists for new software are exact.** A receiver is listed with just those of its values that are new, or for which it's marked with `+`, and isn't listed if there are none. A sender is listed exactly when it has a new value, or a message that's sped up.
-- **Each step of the packer ends, and none panics,** unless a count overflows 64 bits. It took 15.3 million values from one sender, each with a frame of its own every microsecond, to do that. The command then exits with 101.
+- **The lists for new software are exact.** A receiver is listed for just those of its values that are new, or for which it's marked with `+`. A sender is listed exactly when it has a new value, or a message that's sped up.
+- **The search for a layout ends, and doesn't crash,** unless a count overflows 64 bits. It took 15.3 million values from one sender, each with a frame of its own every microsecond, to do that. The command then exits with 101.
 
-**Also checked on every run.** Each layout goes through a check before it can be reported, and the command panics if it fails. The check is proved to pass exactly the layouts that obey the rules above for layouts and identifiers, so it's a second line of defense.
+**Also checked on every run.** As a second line of defense, each plan is checked against the rules above for layouts and identifiers. If it broke one, the command would crash and print no plan.
 
 **Only tested:**
 - That the input that's read is the file that you named, or else standard input.
-- That good input is accepted, that two statements on one line are refused, and what's said about bad input. The proof of reading moves a decimal point just as the code does, so it's the tests that show that `12.5ms` is 12,500 microseconds.
-- That an identifier fits in 11 bits when it has to, and that a sender is only refused if it really has too few.
+- That good input is accepted, that two statements on one line are refused, and what's said about bad input.
+- That decimals are read correctly, so that `12.5ms` is 12,500 microseconds.
+- That an identifier fits in 11 bits when it has to.
+- That a sender is only refused if it has fewer free identifiers than the layout has new frames for it. Another layout may need fewer, even at the same load.
 - The size on the wire of a frame of each length, which the proofs about load and delay take as given.
-- That the formula is safe. No frame takes longer than its delay on a simulated bus.
 - That the printed identifiers are the highest choice, or else the lowest. Tests compare them with every choice, on small buses.
 - That the printed figures, layouts and lists match the plan. Tests read every part of the report back, for generated trucks that vary their bitrate, identifier, limit, periods, message lengths, seals, receivers and line ends. A script checks the layouts and the total load of a truck with 6,000 values. Identifiers, delays and late frames are read back for small, busy buses, and by a script for 6,000 frames on an overloaded one.
 - The numbering of new frames, that they're no faster than they need be, and that whole bytes start on byte boundaries.
-- That nothing hangs or panics in the few lines of `pack` that join its steps, in choosing identifiers and working out delays, in the check or in writing the report.
+- That the rest of the command never hangs or crashes: reading the input, starting each sender's search, choosing identifiers, working out delays, checking the plan and writing the report.
 - How low the load is. The search matches an exhaustive one on 600 small problems, half of them among 100 gaps that are no help. On generated trucks, sealing a message gives the same layout as filling its gaps with dummy values.
 
 NOTES.md has the open questions, and the smaller rules.
