@@ -37,3 +37,43 @@ These follow the tickets or README.md, but could hurt a user. Each was tried.
 5. **Should a plan without identifiers say that its timing wasn't checked?** A 10ms message among fourteen 1s ones is plainly `ACCEPTABLE`, though it can be late.
 6. **Must a load that's exactly at the limit pass?** Eleven messages at 11ms take 64%, and are rejected at `limit 64%`, as 64.01%. This errs on the safe side.
 7. **Should a sealed message that's too slow for one of its values be bad input?** It is now, with a clear error. NOTES.md asks this too.
+
+## 2027-01-07, a second look
+There's one more bug: a plan can have a new frame that it plainly doesn't need, and be rejected for it. No unsafe plan, panic or lost statement was found. The code hasn't changed since the review above, so its two bugs still stand.
+
+### What was tried
+- 75,000 senders whose new values were cut from the spare bits of messages in service, so that a good plan was known. 15,000 were run again beside 20, 100 and 1,000 messages too slow to be of use.
+- 100,000 random senders, looking in each printed plan for a new frame whose values fit in the bits that it leaves spare. This found the bug.
+- 6,000 trucks with no seals, which got the same answers from the builds before the last two tickets, on one core, and (for layouts) with identifiers added. For 1,406 with a late frame, every choice of free identifiers was tried, in every order, and none was on time.
+- 6,000 free identifiers between those of 6,000 messages, on nearly full buses (about a second at most), and 3,000 new values among 50,000 open messages (4 s).
+- Odd spellings of numbers and identifiers, invisible characters, very long names, 3,000 senders short of identifiers, odd arguments, pipes that don't block, and a file replaced during a run.
+
+### Bugs
+1. **A new frame is formed for values that fit in a message's unused bits, and the plan is rejected for its load.**
+   - Input:
+
+         bitrate 250000
+         limit 40%
+         value o1 e 12 10ms
+         message M1 e 10ms
+         field o1 0
+         value o2 e 8 10ms
+         message M2 e 10ms
+         field o2 0
+         value o3 e 24 10ms
+         message M3 e 10ms
+         field o3 0
+         value o4 e 24 10ms
+         message M4 e 10ms
+         field o4 0
+
+     Then `value nN e WIDTH 10ms` for N from 1 to 12, with the widths 20, 20, 16, 20, 32, 40, 40, 40, 16, 16, 24 and 32.
+   - Seen: exit 1, `REJECTED: the bus load is 44.80%`. M2 has no new value, and bits 8-63 are spare. The new frame `e.3` has the same period, and holds just `n8` and `n3`, which are 56 bits.
+   - Right: `ACCEPTABLE` at 38.40%, with those two in M2 and no `e.3`. Nothing else has to move, and the command accepts that layout if they're given as M2's fields. README.md allows that "a better plan may exist", but it also says that the command fills spare bits and forms new frames "for the rest", and SPEC.md says that it "fills spare space".
+   - Four new values are enough, if the sender has other messages. With `bitrate 250000` and `limit 15%`, give `e` two 10ms messages, A with an 8-bit field at 0 and B with a 16-bit one, both needed at 10ms. Add 20 lines `message SN e 1s`, and then 10ms values of 24, 28, 28 and 24 bits. It's rejected at 20.48%, with both 24-bit values in `e.1`, and B's 48 bits spare. Seal the 20, which no new value can use, and it's accepted at 14.08%.
+   - It's rare: 13 of 20,000 random senders with 4 to 80 new values had such a frame, and 7 of 80,000 with 4 to 12.
+
+### For the owner to decide
+1. **How far from the best may the search be?** README.md calls it a heuristic, but messages that no new value can use make it worse. Of 15,000 small senders, it missed the known plan for 8. Beside 20 such messages that was 23, beside 100 it was 58, and beside 1,000 it was 128, one with just three new values. Where several messages and their values share one pattern, it missed for 395 of 6,000, by up to an eighth of the load.
+2. **How are a frame's bits numbered?** No page says, or mentions byte order. A DBC file gives a big-endian 16-bit value in the first two bytes a start bit of 7. Copied as `field rpm 7`, it's taken for bits 7-22, and an acceptable plan puts a new 4-bit value at bits 0-3, which `rpm` really uses. Does any truck have big-endian values?
+3. **Is a value's period also the longest that its receiver can wait?** A 10ms value behind thirteen 1s messages, at 250,000 bits a second, gets a delay of 9.6ms, and is on time. If one copy goes at once and the next takes that long, they arrive about 19ms apart. This follows the identifiers ticket.
