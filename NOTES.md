@@ -1,7 +1,7 @@
 # Notes
 
 ## Open questions
-- **What if a sealed message is too slow for a value that's in it?** Speeding it up would break rule 14, leaving it would break rule 1, and moving the value would break rule 3. No plan keeps all three, so the file is refused as bad input, at that value's `field` line. The engineer can then ask for the value less often, or unseal the message. Is that what you want?
+None.
 
 ## Rules that must always hold
 1. Every value is sent, in one place, at least as often as I asked.
@@ -19,6 +19,7 @@
 13. A plan is never rejected for lateness if another choice of free identifiers would put all its frames on time.
 14. No plan changes a sealed message, or puts a new value in it.
 15. Sealing one message leaves the spare bits of the others open to new values.
+16. A sealed message that's too slow for one of its values is bad input, at that value's `field` line.
 
 ## Other rules
 - A load that equals the limit is acceptable, if its periods divide a week.

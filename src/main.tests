@@ -492,6 +492,11 @@ test "a sealed message that would have to be sped up gets no plan" with scenario
       "line 4: engine_speed is needed more often than EEC1 is sent, "
         + "and a sealed message can't be sped up"
     )
+
+    value_first = "value v e 8 10ms dash\nmessage V e 20ms sealed\nfield v 0\n"
+    expect run_command("", input: "bitrate 250000\nlimit 10%\n{value_first}") == refusal(
+      "line 5: v is needed more often than V is sent, and a sealed message can't be sped up"
+    )
   })
 }
 
