@@ -688,3 +688,20 @@ test "a sealed message holds up others, and can be late" with scenarios {
     expect run_command("", input: truck.replace("0x1", "0x3")).exit_code == 0
   })
 }
+
+// The four messages take 25.6%, and each new frame takes 6.4%.
+test "no frame is formed for values that fit in a message's unused bits" with scenarios {
+  with_tool(() => {
+    var truck = "bitrate 250000\nlimit 40%\n"
+    for i, width in [12, 8, 24, 24] {
+      truck.add("value o{i} e {width} 10ms\nmessage M{i} e 10ms\nfield o{i} 0\n")
+    }
+
+    for i, width in [20, 20, 16, 20, 32, 40, 40, 40, 16, 16, 24, 32] {
+      truck.add("value n{i} e {width} 10ms\n")
+    }
+
+    expect run_command("", input: truck).stdout.lines()[0]
+      == "ACCEPTABLE: the bus load is 38.40%, within the limit of 40.00%."
+  })
+}
