@@ -52,6 +52,22 @@ pub spec fn times_packed(bins: [Bin], item: Item) -> Int {
 
 pub spec fn times_used(bins: [Bin], gap: Gap) -> Int { bins.count(bin => bin.gap == gap) }
 
+// No new frame's items would all fit in the room that's left in another bin.
+pub spec fn has_no_needless_frame(bins: [Bin]) -> Bool {
+  every i, bin in bins {
+    every j, other in bins {
+      if i != j and bin.gap is none and bin.items.size > 0 { not other.could_take(bin.items) }
+    }
+  }
+}
+
+// A new frame with no items isn't sent, so it could take none.
+spec fn Bin.could_take(self, items: [Item]) -> Bool {
+  (@gap?.period else @items.first()?.period) is some(period)
+    and total_width(@items) + total_width(items) <= @capacity()
+    and every item in items { period <= item.period }
+}
+
 // The frames that this bin adds to the bus in a week.
 pub fn Bin.traffic(self) -> Size {
   if @gap is none and @items.first() is some(fastest) { fastest.sends } else { 0 }

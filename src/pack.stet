@@ -4,8 +4,8 @@ part proofs/pack
 
 import parallel
 import ./bins {
-  Bin, Gap, Item, first_fill, is_packing, least_traffic, tally, times_packed, times_used,
-  total_width,
+  Bin, Gap, Item, first_fill, has_no_needless_frame, is_packing, least_traffic, tally, times_packed,
+  times_used, total_width,
 }
 import ./bus { Frame, Period }
 import ./improve { improve }
@@ -60,6 +60,7 @@ pub fn pack(truck: Truck) -> Layout {
 // The bins are in order of their fastest items.
 fn Sender.packing(self) -> List<Bin> {
   claim is_packing(result, @items, @gaps)
+  claim has_no_needless_frame(result)
   claim never panics except [tally]
   claim terminates
 

@@ -1,3 +1,4 @@
+import random
 import ./parse { parse_truck }
 import ./plan { Plan }
 import ./samples { Sample }
@@ -129,4 +130,61 @@ test "values are swapped to save a frame" {
   places = packed(List.filled_by(6, i => "value v{i} {statements[i]}").join("\n"))
   expect places.count(place => place.starts_with("engine.1 10ms")) == 3
   expect places.count(place => place.starts_with("engine.2 10ms")) == 3
+}
+
+// A sender whose new values come in pairs that nearly fill a message's spare bits, or a new frame.
+// That's where the search is likeliest to miss.
+fn draw_tight_truck(edit rng: random.Rng) -> Truck {
+  var text = "bitrate 250000\nlimit 100%\n"
+  for i in 0..rng.between(3, 8) {
+    period = if rng.below(8) == 0 { "20ms" } else { "10ms" }
+    spare = rng.between(40, 60)
+    if rng.below(8) > 0 {
+      text.add("value o{i} e {64 - spare} {period}\n")
+      text.add("message M{i} e {period}\nfield o{i} {spare * rng.below(2)}\n")
+    }
+
+    width = rng.between(12, spare - 12)
+    text.add("value a{i} e {width} {period}\n")
+    text.add("value b{i} e {spare - width - rng.below(2)} {period}\n")
+  }
+
+  parse_truck(text)
+}
+
+// The most spare bits that a frame has side by side.
+fn widest_run(frame: Int, length: Int, values: [Value], places: [Place?]) -> Int {
+  var is_spare = List.filled(8 * length, true)
+  for index, value in values {
+    if places[index] is some(place) and place.frame == frame {
+      is_spare[place.offset..place.offset + value.width].fill(false)
+    }
+  }
+
+  is_spare.split_where(bit => not bit).map(run => run.size).max() else 0
+}
+
+fn expect_no_needless_frame(truck: Truck) {
+  Layout { frames, places } = pack(truck)
+  for added in truck.messages.size..frames.size {
+    var bits = 0
+    for index, place in places {
+      if place.frame == added { bits += truck.values[index].width }
+    }
+
+    for index, other in frames {
+      if index == added or other.sender != frames[added].sender { continue }
+      if other.is_sealed or other.period > frames[added].period { continue }
+      expect widest_run(index, other.length, truck.values, places.map(place => some(place))) < bits
+    }
+  }
+}
+
+test "no new frame's values would fit in the bits that another leaves spare" (sample: Sample) {
+  expect_no_needless_frame(parse_truck(sample.text()))
+}
+
+test "nor would they when the spare bits are only just enough" (seed: u64) {
+  var rng = random.new(seed)
+  expect_no_needless_frame(draw_tight_truck(edit rng))
 }
