@@ -20,6 +20,7 @@ None.
 14. No plan changes a sealed message, or puts a new value in it.
 15. Sealing one message leaves the spare bits of the others open to new values.
 16. A sealed message that's too slow for one of its values is bad input, at that value's `field` line.
+17. No plan has a new frame whose values would all fit together in one run of bits that it leaves spare, in another frame of that sender that isn't sealed and is sent often enough.
 
 ## Other rules
 - A load that equals the limit is acceptable, if its periods divide a week.

@@ -20,6 +20,9 @@ pub data Bin { gap: Gap?, items: List<Item> = [] }
 
 pub fn Bin.capacity(self) -> Width { @gap?.width else frame_bits }
 
+// A new frame with no items isn't sent, and gets 0.
+fn Bin.period(self) -> Int { @gap?.period else @items.first()?.period else 0 }
+
 // The items fit, and the bin is sent often enough for all of them.
 pub spec fn Bin.is_valid(self) -> Bool {
   total_width(@items) <= @capacity()
@@ -44,6 +47,13 @@ pub spec fn is_packing(bins: [Bin], items: [Item], gaps: [Gap]) -> Bool {
   (every bin in bins { bin.is_valid() })
     and (every item: Item { times_packed(bins, item) == items.count_of(item) })
     and every gap: Gap { times_used(bins, gap) == gaps.count_of(gap) }
+}
+
+// The bins are valid, and no item or gap has been lost, copied or made up.
+pub spec fn is_repacking(bins: [Bin], start: [Bin]) -> Bool {
+  (every bin in bins { bin.is_valid() })
+    and (every item: Item { times_packed(bins, item) == times_packed(start, item) })
+    and every gap: Gap { times_used(bins, gap) == times_used(start, gap) }
 }
 
 pub spec fn times_packed(bins: [Bin], item: Item) -> Int {
@@ -137,6 +147,33 @@ pub fn first_fill(items: [Item], gaps: [Gap]) -> List<Bin> {
   }
 
   bins
+}
+
+// Moves all of a new frame's items to another bin, wherever they fit there together. One pass from
+// the fastest bin to the slowest is enough: a frame that's kept only gets fuller, as do the bins
+// that had no room for it. Empty frames are dropped.
+pub fn drop_needless_frames(bins: [Bin]) -> List<Bin> {
+  proved require every bin in bins { bin.is_valid() }
+  claim is_repacking(result, bins) and has_no_needless_frame(result)
+
+  var kept = List<Bin>(), spaces = Spaces {}
+  in_order = bins.sorted_by(bin => (bin.period(), bin.gap is none))
+  for at, bin in in_order {
+    invariant is_repacking(kept, in_order[..at]) and has_no_needless_frame(kept)
+
+    used = bin.items.sum(item => Int(item.width))
+    if bin.gap is none and used == 0 { continue }
+    if bin.gap is none and spaces.remove_tightest(used) is some((host, spare)) {
+      kept[host].items.extend(bin.items)
+      kept[host].items.sort_by(item => item.period)
+      if spare > used { spaces.add(host, spare - used) }
+    } else {
+      if used < bin.capacity() { spaces.add(kept.size, bin.capacity() - used) }
+      kept.push(bin)
+    }
+  }
+
+  kept
 }
 
 // The bins that have room, filed by how much. Slot n has those with n + 1 spare bits, and bit n of

@@ -7,7 +7,8 @@ part proofs/improve
 
 import random
 import ./bins {
-  Bin, Gap, Item, is_fastest_first, is_often_enough, tally, times_packed, times_used, total_width,
+  Bin, Gap, Item, is_fastest_first, is_often_enough, is_repacking, tally, times_packed, times_used,
+  total_width,
 }
 import ./bus { frame_bits }
 
@@ -29,13 +30,6 @@ pub fn improve(take bins: List<Bin>, goal: Int) -> List<Bin> {
   }
 
   bins
-}
-
-// The bins are valid, and no item or gap has been lost, copied or made up.
-spec fn is_repacking(bins: [Bin], start: [Bin]) -> Bool {
-  (every bin in bins { bin.is_valid() })
-    and (every item: Item { times_packed(bins, item) == times_packed(start, item) })
-    and every gap: Gap { times_used(bins, gap) == times_used(start, gap) }
 }
 
 fn total_traffic(bins: [Bin]) -> Int {

@@ -4,8 +4,8 @@ part proofs/pack
 
 import parallel
 import ./bins {
-  Bin, Gap, Item, first_fill, has_no_needless_frame, is_packing, least_traffic, tally, times_packed,
-  times_used, total_width,
+  Bin, Gap, Item, drop_needless_frames, first_fill, has_no_needless_frame, is_packing,
+  least_traffic, tally, times_packed, times_used, total_width,
 }
 import ./bus { Frame, Period }
 import ./improve { improve }
@@ -65,7 +65,7 @@ fn Sender.packing(self) -> List<Bin> {
   claim terminates
 
   bins = improve(first_fill(@items, @gaps), least_traffic(@items, @gaps))
-  bins.sorted_by(bin => bin.items.first()?.period else 0)
+  drop_needless_frames(bins).sorted_by(bin => bin.items.first()?.period else 0)
 }
 
 fn Draft.new(truck: Truck) -> Draft {
