@@ -705,3 +705,25 @@ test "no frame is formed for values that fit in a message's unused bits" with sc
       == "ACCEPTABLE: the bus load is 38.40%, within the limit of 40.00%."
   })
 }
+
+test "four values fill two messages, beside twenty that are too slow or too short" with scenarios {
+  with_tool(() => {
+    (bitrate, limit, useless, load) =
+      each((250_000, 15, "1s", "14.08"), (1_000_000, 22, "10ms 1", "21.20"))
+    var truck = "bitrate {bitrate}\nlimit {limit}%\nvalue a e 8 10ms\nvalue b e 16 10ms\n"
+    truck.add("message A e 10ms\nfield a 0\nmessage B e 10ms\nfield b 0\n")
+    for i in 1..=20 { truck.add("message S{i} e {useless}\n") }
+    for i, width in [24, 28, 28, 24] { truck.add("value n{i + 1} e {width} 10ms\n") }
+
+    lines = run_command("", input: truck).stdout.lines()
+    expect lines[0] == "ACCEPTABLE: the bus load is {load}%, within the limit of {limit}.00%."
+    expect lines.filter(line => line.starts_with("  bits")) == [
+      "  bits 0-7    a   needs 10ms  in service",
+      "  bits 8-35   n2  needs 10ms  new",
+      "  bits 36-63  n3  needs 10ms  new",
+      "  bits 0-15   b   needs 10ms  in service",
+      "  bits 16-39  n1  needs 10ms  new",
+      "  bits 40-63  n4  needs 10ms  new",
+    ]
+  })
+}

@@ -188,3 +188,10 @@ test "nor would they when the spare bits are only just enough" (seed: u64) {
   var rng = random.new(seed)
   expect_no_needless_frame(draw_tight_truck(edit rng))
 }
+
+test "messages that are too slow for every new value don't change where those go" {
+  var statements = "value a e 8 10ms\nmessage A e 10ms\nfield a 0\n"
+  for i, width in [28, 28, 20, 20, 16, 16, 24, 32] { statements.add("value n{i} e {width} 10ms\n") }
+  slow = List.filled_by(20, i => "message S{i} e 1s").join("\n")
+  expect packed(statements + slow) == packed(statements)
+}
