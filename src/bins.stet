@@ -14,6 +14,11 @@ pub fn Item.new(value: Size, width: Width, period: Period) -> Item {
 // A run of spare bits in a message that's sent at this period.
 pub data Gap { start: Place, width: Width, period: Period }
 
+// The gap is wide enough and sent often enough for one of these items.
+pub spec fn is_usable(gap: Gap, items: [Item]) -> Bool {
+  any item in items { item.width <= gap.width and gap.period <= item.period }
+}
+
 // A bin with no gap is a new frame. The items are kept in order of period, so a new frame is sent
 // at its first item's period.
 pub data Bin { gap: Gap?, items: List<Item> = [] }

@@ -4,7 +4,7 @@ part proofs/pack
 
 import parallel
 import ./bins {
-  Bin, Gap, Item, drop_needless_frames, first_fill, has_no_needless_frame, is_packing,
+  Bin, Gap, Item, drop_needless_frames, first_fill, has_no_needless_frame, is_packing, is_usable,
   least_traffic, tally, times_packed, times_used, total_width,
 }
 import ./bus { Frame, Period }
@@ -59,6 +59,8 @@ pub fn pack(truck: Truck) -> Layout {
 
 // The bins are in order of their fastest items.
 fn Sender.packing(self) -> List<Bin> {
+  // Any gap that the search sees changes its course, so it mustn't see one that's of no use.
+  proved require every gap in @gaps { is_usable(gap, @items) }
   claim is_packing(result, @items, @gaps)
   claim has_no_needless_frame(result)
   claim never panics except [tally]

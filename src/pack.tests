@@ -134,7 +134,7 @@ test "values are swapped to save a frame" {
 
 // A sender whose new values come in pairs that nearly fill a message's spare bits, or a new frame.
 // That's where the search is likeliest to miss.
-fn draw_tight_truck(edit rng: random.Rng) -> Truck {
+fn draw_tight_truck(edit rng: random.Rng) -> Text {
   var text = "bitrate 250000\nlimit 100%\n"
   for i in 0..rng.between(3, 8) {
     period = if rng.below(8) == 0 { "20ms" } else { "10ms" }
@@ -149,7 +149,7 @@ fn draw_tight_truck(edit rng: random.Rng) -> Truck {
     text.add("value b{i} e {spare - width - rng.below(2)} {period}\n")
   }
 
-  parse_truck(text)
+  text
 }
 
 // The most spare bits that a frame has side by side.
@@ -186,7 +186,7 @@ test "no new frame's values would fit in the bits that another leaves spare" (sa
 
 test "nor would they when the spare bits are only just enough" (seed: u64) {
   var rng = random.new(seed)
-  expect_no_needless_frame(draw_tight_truck(edit rng))
+  expect_no_needless_frame(parse_truck(draw_tight_truck(edit rng)))
 }
 
 test "messages that are too slow for every new value don't change where those go" {
@@ -194,4 +194,39 @@ test "messages that are too slow for every new value don't change where those go
   for i, width in [28, 28, 20, 20, 16, 16, 24, 32] { statements.add("value n{i} e {width} 10ms\n") }
   slow = List.filled_by(20, i => "message S{i} e 1s").join("\n")
   expect packed(statements + slow) == packed(statements)
+}
+
+// Seals each message that no new value could use, unless it has to be sped up.
+fn with_useless_messages_sealed(truck: Truck) -> Truck {
+  var sealed = truck
+  in_service = truck.values.map(value => value.in_service)
+  for frame, edit message in sealed.messages {
+    room = widest_run(frame, message.length, truck.values, in_service)
+    is_useless = truck.values.all(value => match value.in_service {
+      some(place) => place.frame != frame or value.period >= message.period
+      none => value.sender != message.sender or value.width > room or value.period < message.period
+    })
+
+    if is_useless { message.is_sealed = true }
+  }
+
+  sealed
+}
+
+test "sealing the messages that no new value could use moves no value" (sample: Sample) {
+  truck = parse_truck(sample.text())
+  expect pack(with_useless_messages_sealed(truck)).places == pack(truck).places
+}
+
+// An S message may be wide enough for one value and fast enough for another, and yet suit neither.
+test "nor does it when the search has a lot to do" (seed: u64) {
+  var rng = random.new(seed)
+  var text = draw_tight_truck(edit rng) + "value slow e {rng.between(8, 64)} 1s\n"
+  for i in 0..20 {
+    (period, most_bytes) = [("10ms", 1), ("1s", 3), ("1000.001ms", 8)][rng.below(3)]
+    text.add("message S{i} e {period} {rng.between(1, most_bytes)}\n")
+  }
+
+  truck = parse_truck(text)
+  expect pack(with_useless_messages_sealed(truck)).places == pack(truck).places
 }
