@@ -21,6 +21,7 @@ None.
 15. Sealing one message leaves the spare bits of the others open to new values.
 16. A sealed message that's too slow for one of its values is bad input, at that value's `field` line.
 17. No plan has a new frame whose values would all fit together in one run of bits that it leaves spare, in another frame of that sender that isn't sealed and is sent often enough.
+18. A message with no run of spare bits that's wide enough and sent often enough for any of its sender's new values doesn't affect where they go. So sealing it moves no value.
 
 ## Other rules
 - A load that equals the limit is acceptable, if its periods divide a week.

@@ -19,6 +19,15 @@ pub spec fn is_usable(gap: Gap, items: [Item]) -> Bool {
   any item in items { item.width <= gap.width and gap.period <= item.period }
 }
 
+pub fn usable_gaps(gaps: [Gap], items: [Item]) -> List<Gap> {
+  claim result == gaps.filter(gap => is_usable(gap, items))
+
+  // The longest period among the items of each width, or 0 if there are none.
+  var slowest = [0; frame_bits + 1]
+  for item in items { slowest[item.width] = max(slowest[item.width], item.period) }
+  gaps.filter(gap => slowest[..gap.width + 1].any(period => gap.period <= period))
+}
+
 // A bin with no gap is a new frame. The items are kept in order of period, so a new frame is sent
 // at its first item's period.
 pub data Bin { gap: Gap?, items: List<Item> = [] }

@@ -5,7 +5,7 @@ part proofs/pack
 import parallel
 import ./bins {
   Bin, Gap, Item, drop_needless_frames, first_fill, has_no_needless_frame, is_packing, is_usable,
-  least_traffic, tally, times_packed, times_used, total_width,
+  least_traffic, tally, times_packed, times_used, total_width, usable_gaps,
 }
 import ./bus { Frame, Period }
 import ./improve { improve }
@@ -40,7 +40,7 @@ pub fn pack(truck: Truck) -> Layout {
   claim every i in truck.messages.size..result.frames.size { result.frames[i].id is none }
 
   var draft = Draft(truck)
-  senders = group_by_sender(truck, draft.frames)
+  senders = group_by_sender(truck, draft.frames).map(sender => sender.with_usable_gaps())
   packings = parallel.map(senders, sender => sender.packing())
   for index, sender in senders {
     invariant every k in 0..index {
@@ -56,6 +56,8 @@ pub fn pack(truck: Truck) -> Layout {
 
   draft.into_layout()
 }
+
+fn Sender.with_usable_gaps(self) -> Sender { Sender { ..self, gaps: usable_gaps(@gaps, @items) } }
 
 // The bins are in order of their fastest items.
 fn Sender.packing(self) -> List<Bin> {
