@@ -727,3 +727,67 @@ test "four values fill two messages, beside twenty that are too slow or too shor
     ]
   })
 }
+
+// These take two frames, at 50ms and 100ms, or three, at 50ms, 200ms and d's period.
+fn four_values(limit: Str, d_period: Str) -> Text {
+  "bitrate 250000\nlimit {limit}\n"
+    + "value a e 24 50ms\nvalue b e 32 100ms\nvalue c e 28 200ms\nvalue d e 40 {d_period}\n"
+}
+
+test "two frames are chosen over three with the same load" with scenarios {
+  with_tool(() => {
+    expect run_command("", input: four_values("10%", "200ms") + "free e 0x100 0x101")
+      == CommandResult {
+        stdout: """
+          ACCEPTABLE: the bus load is 1.92%, within the limit of 10.00%.
+          Frames that can be late: (none)
+
+          Receivers that need new software: (none)
+          Senders that need new software: e
+
+          e.1 from e every 50ms, id 0x00000100, delay 1.28ms, load 1.28% (new)
+            bits 0-39   d  needs 200ms  new
+            bits 40-63  a  needs 50ms   new
+
+          e.2 from e every 100ms, id 0x00000101, delay 1.92ms, load 0.64% (new)
+            bits 0-31   b  needs 100ms  new
+            bits 32-59  c  needs 200ms  new
+
+          """,
+      }
+  })
+}
+
+fn headings(outcome: CommandResult) -> List<Text> {
+  outcome.stdout.lines().filter(line => line.contains(" from ")).map(line => copy line)
+}
+
+test "so no third frame makes a message late" with scenarios {
+  with_tool(() => {
+    rest = "free e 0x100 0x101 0x102\nmessage M x 3ms 0x200"
+    outcome = run_command("", input: four_values("50%", "200ms") + rest)
+    expect outcome.exit_code == 0
+    expect headings(outcome) == [
+      "M from x every 3ms, id 0x00000200, delay 2.56ms, load 21.34% (in service)",
+      "e.1 from e every 50ms, id 0x00000101, delay 1.28ms, load 1.28% (new)",
+      "e.2 from e every 100ms, id 0x00000102, delay 1.92ms, load 0.64% (new)",
+    ]
+  })
+}
+
+test "three frames are chosen if their load is lower, however few identifiers are free"
+    with scenarios {
+  with_tool(() => {
+    truck = four_values("10%", "250ms")
+    outcome = run_command("", input: truck)
+    expect outcome.stdout.starts_with("ACCEPTABLE: the bus load is 1.86%")
+    expect headings(outcome) == [
+      "e.1 from e every 50ms, load 1.28% (new)",
+      "e.2 from e every 200ms, load 0.32% (new)",
+      "e.3 from e every 250ms, load 0.26% (new)",
+    ]
+
+    expect run_command("", input: truck + "free e 0x100 0x101")
+      == refusal("e needs 3 free identifiers, but has 2")
+  })
+}
