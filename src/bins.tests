@@ -7,7 +7,7 @@ test "the best packing lies between the bound and the first fill" (
 ) {
   problem = small_problem(values, spaces)
   filled = first_fill(problem.items, problem.gaps).sum(bin => bin.traffic())
-  expect least_traffic(problem.items, problem.gaps) <= problem.best_traffic() <= filled
+  expect least_traffic(problem.items, problem.gaps) <= problem.best_cost().0 <= filled
 }
 
 test "the bound counts bits, wide values and the gaps that are fast enough" {

@@ -1,11 +1,11 @@
-// Small packing problems, and their best traffic, which is found by trying every packing.
+// Small packing problems, and their best cost, which is found by trying every packing.
 import ./bins { Gap, Item }
 import ./samples { Pace }
 import ./truck { Place, Width }
 
 pub data Problem { items: List<Item>, gaps: List<Gap> }
 
-// Keeps few enough items and gaps for `best_traffic`.
+// Keeps few enough items and gaps for `best_cost`.
 pub fn small_problem(values: [(Width, Pace)], spaces: [(Width, Pace)]) -> Problem {
   var problem = Problem { items: [], gaps: [] }
   for index, (width, pace) in values.first_items(7) {
@@ -21,23 +21,27 @@ pub fn small_problem(values: [(Width, Pace)], spaces: [(Width, Pace)]) -> Proble
 
 type Space { spare: Int, period: Int, is_new: Bool }
 
-pub fn Problem.best_traffic(self) -> Int {
+// The least traffic, and the fewest new frames that a packing with that traffic has.
+pub fn Problem.best_cost(self) -> (Int, Int) {
   best_from(@items, @gaps.map(gap => Space { spare: gap.width, period: gap.period, is_new: false }))
 }
 
-fn best_from(items: [Item], spaces: [Space]) -> Int {
-  item = items.first()
-    else return spaces.sum(space => if space.is_new { 604_800_000_000 / space.period } else { 0 })
+fn best_from(items: [Item], spaces: [Space]) -> (Int, Int) {
+  item = items.first() else {
+    added = spaces.filter(space => space.is_new)
+    return (added.sum(space => 604_800_000_000 / space.period), added.size)
+  }
 
   var choices = copy spaces
   choices.push(Space { spare: 64, period: item.period, is_new: true })
-  var best = Int.max_value()
+  var best = (Int.max_value(), 0)
   for index, space in choices {
     if space.spare < item.width or (space.period > item.period and not space.is_new) { continue }
     var after = copy choices[..max(spaces.size, index + 1)]
     after[index].spare -= item.width
     after[index].period = min(space.period, item.period)
-    best = min(best, best_from(items[1..], after))
+    cost = best_from(items[1..], after)
+    if cost < best { best = cost }
   }
 
   best

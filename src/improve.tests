@@ -70,6 +70,11 @@ test "every step leaves a valid packing, and its figures right" (
   }
 }
 
+fn cost_of(bins: [Bin]) -> (Int, Int) {
+  added = bins.filter(bin => bin.gap is none and not bin.items.is_empty())
+  (added.sum(bin => 604_800_000_000 / bin.items[0].period), added.size)
+}
+
 fn draw_problem(edit rng: random.Rng) -> Problem {
   small_problem(
     List.filled_by(7, _ => (Width(rng.between(10, 40)), Pace.all[rng.below(4)])),
@@ -82,9 +87,9 @@ test "finds the best packing of 300 small problems" {
   var rng = random.new(2027), first_fill_misses = 0
   for _ in 0..300 {
     problem = draw_problem(edit rng)
-    best = problem.best_traffic()
-    expect total_traffic(improved(problem.items, problem.gaps)) == best
-    first_fill_misses += Int(total_traffic(first_fill(problem.items, problem.gaps)) > best)
+    best = problem.best_cost()
+    expect cost_of(improved(problem.items, problem.gaps)) == best
+    first_fill_misses += Int(cost_of(first_fill(problem.items, problem.gaps)).0 > best.0)
   }
 
   expect first_fill_misses == 19  // These are the problems that need the search.
@@ -96,7 +101,7 @@ test "finds the best packing of 300 small problems among 100 gaps that don't hel
   var rng = random.new(2028), misses = 0
   for _ in 0..300 {
     var problem = draw_problem(edit rng)
-    best = problem.best_traffic()
+    best = problem.best_cost()
     if rng.below(2) == 0 { problem.items.push(Item(7, 1, 1_000_000)) }
     for frame in 2..102 {
       (width, pace) = if rng.below(2) == 0 {
@@ -112,7 +117,19 @@ test "finds the best packing of 300 small problems among 100 gaps that don't hel
       })
     }
 
-    misses += Int(total_traffic(improved(problem.items, problem.gaps)) != best)
+    misses += Int(cost_of(improved(problem.items, problem.gaps)) != best)
+  }
+
+  expect misses == 0
+}
+
+// One frame at 100ms has the same load as two at 200ms, so these can tie for the best load.
+test "finds the fewest frames at the least load, in 300 small problems with ties" {
+  var rng = random.new(2029), misses = 0
+  for _ in 0..300 {
+    periods = [100, 100, 200, 200, 50, 200].first_items(rng.between(4, 6))
+    items = items_of(periods.map(period => (Width(rng.between(16, 48)), period)))
+    misses += Int(cost_of(improved(items, [])) != Problem { items, gaps: [] }.best_cost())
   }
 
   expect misses == 0
