@@ -25,6 +25,7 @@ None.
 
 ## Other rules
 - A load that equals the limit is acceptable, if its periods divide a week.
+- Layouts are compared by their loads before those are rounded for printing. So a layout with more frames can win by less than 0.01%.
 - Printed loads are rounded up to 0.01%, so the frames' figures may add up to a little more than the total.
 - A line ends with LF, CR LF or a lone CR. A vertical tab, U+0085, U+2028 or U+2029 is refused, even in a comment, since some editors show it as a line break. So is a form feed that has text on both sides.
 - Two statements on one line are refused. So that this can be told, a receiver can't be named like a period, such as `10ms`, or like an ID, or begin with a digit if an earlier one ends with `bitrate`, `identifier`, `value`, `message` or `field`.

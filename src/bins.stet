@@ -80,7 +80,7 @@ pub spec fn times_used(bins: [Bin], gap: Gap) -> Int { bins.count(bin => bin.gap
 pub spec fn has_no_needless_frame(bins: [Bin]) -> Bool {
   every i, bin in bins {
     every j, other in bins {
-      if i != j and bin.gap is none and bin.items.size > 0 { not other.could_take(bin.items) }
+      if i != j and bin.adds_frame() { not other.could_take(bin.items) }
     }
   }
 }
@@ -91,6 +91,8 @@ spec fn Bin.could_take(self, items: [Item]) -> Bool {
     and total_width(@items) + total_width(items) <= @capacity()
     and every item in items { period <= item.period }
 }
+
+pub fn Bin.adds_frame(self) -> Bool { @gap is none and not @items.is_empty() }
 
 // The frames that this bin adds to the bus in a week.
 pub fn Bin.traffic(self) -> Size {
@@ -105,6 +107,7 @@ pub fn tally(edit count: Int, more: Int) {
 
 // No packing has less traffic than this. For each period, it counts the new frames that have to be
 // at least that fast, going by the bits to carry, and by the values too wide to share a frame.
+// So a packing with just this traffic has just those frames, and none could have fewer.
 pub fn least_traffic(items: [Item], gaps: [Gap]) -> Int {
   by_period = gaps.sorted_by(gap => gap.period)
   var next_gap = 0, excess_bits = 0, excess_wide = 0, frames = 0, traffic = 0

@@ -2,7 +2,8 @@
 //
 // Traffic only falls when a frame loses the last of its fastest items, so it can't show whether one
 // move is progress. The search follows `strain` instead, and keeps the packing with the least
-// traffic that it meets. Its seeds and its effort are fixed, so an input always gets the same plan.
+// traffic that it meets, and of those, the fewest new frames. Its seeds and its effort are fixed,
+// so an input always gets the same plan.
 part proofs/improve
 
 import random
@@ -19,7 +20,8 @@ const steps_per_item = 3000
 const spare_frames = 2   // Empty frames, for when it pays to split one.
 const fill_weight = 0.6  // The part of the strain that rewards full bins.
 
-// Stops early if the traffic gets down to `goal`. The result may have empty bins.
+// Stops early if the traffic gets down to `goal`, which has to leave no choice in the number of
+// frames. The result may have empty bins.
 pub fn improve(take bins: List<Bin>, goal: Int) -> List<Bin> {
   proved require every bin in bins { bin.is_valid() }
   claim is_repacking(result, old bins)
@@ -42,7 +44,7 @@ fn anneal(take best: List<Bin>, goal: Int, heat: F64, seed: Int) -> List<Bin> {
   proved require every bin in best { bin.is_valid() }
   claim is_repacking(result, old best)
 
-  var search = Search(best, seed), least = total_traffic(best), steps = 0
+  var search = Search(best, seed), least = search.cost(), steps = 0
   for bin in best { tally(edit steps, steps_per_item * bin.items.size) }
   for remaining in reverse 0..steps {
     invariant is_repacking(best, old best) and is_repacking(bins_of(search.slots), old best)
@@ -50,10 +52,10 @@ fn anneal(take best: List<Bin>, goal: Int, heat: F64, seed: Int) -> List<Bin> {
     search.step(heat * F64(remaining) / F64(steps))
 
     // On a tie, the cooled packing is the better start for the next round.
-    if search.traffic < least or (search.traffic == least and remaining == 0) {
-      least = search.traffic
+    if search.cost() < least or (search.cost() == least and remaining == 0) {
+      least = search.cost()
       best = search.slots.map(slot => slot.bin)
-      if least <= goal { break }
+      if search.traffic <= goal { break }
     }
   }
 
@@ -91,6 +93,7 @@ type Search {
   slots: List<Slot>,
   in_play: Set<Size>,  // All the slots but the empty gaps.
   traffic: Int,
+  frames: Int,  // The new frames that have any items.
   rng: random.Rng,
   drafts: [Bin; 2],  // The two bins as a trade would leave them. Reusing these saves allocations.
 }
@@ -99,6 +102,9 @@ type Search {
     @in_play.has(at) == (at < @slots.size and is_in_play(@slots[at].bin))
   }
   claim @slots[@slots.size - 1].bin.gap is none  // So there's always a slot in play.
+
+// The lower, the better. Frames only break a tie in traffic.
+fn Search.cost(self) -> (Int, Int) { (@traffic, @frames) }
 
 fn is_in_play(bin: Bin) -> Bool { bin.gap is none or not bin.items.is_empty() }
 
@@ -155,6 +161,7 @@ fn Search.new(start: [Bin], seed: Int) -> Search {
     slots,
     in_play,
     traffic: total_traffic(bins),
+    frames: bins.count(bin => bin.adds_frame()),
     rng: random.new(seed),
     drafts: [Bin { gap: none }, Bin { gap: none }],
   }
@@ -207,6 +214,7 @@ fn Search.step(edit self, heat: F64) {
   for side in 0..2 {
     edit slot = @slots[pair[side]]
     tally(edit @traffic, @drafts[side].traffic() - slot.bin.traffic())
+    tally(edit @frames, Int(@drafts[side].adds_frame()) - Int(slot.bin.adds_frame()))
     if not is_in_play(slot.bin) { @in_play.add(pair[side]) }
     if not is_in_play(@drafts[side]) { @in_play.swap_remove(pair[side]) }
     swap(edit slot.bin, edit @drafts[side])

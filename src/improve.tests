@@ -59,7 +59,7 @@ test "every step leaves a valid packing, and its figures right" (
     search.step(1.0)
     bins = search.slots.map(slot => slot.bin)
     expect bins.flat_map(bin => bin.items).sorted_by(item => item.value) == problem.items
-    expect search.traffic == total_traffic(bins)
+    expect search.cost() == cost_of(bins)
     for slot in search.slots {
       items = slot.bin.items
       expect 0 <= slot.spare == slot.bin.capacity() - items.sum(item => Int(item.width))
