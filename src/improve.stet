@@ -17,6 +17,7 @@ import ./bus { frame_bits }
 // cool rounds, and small ones needed a hot round to get out of a dead end.
 const heats = [0.001, 0.2, 0.03, 0.005]
 const steps_per_item = 3000
+const ordinary_bin = 8   // The items in a frame of single bytes.
 const spare_frames = 2   // Empty frames, for when it pays to split one.
 const fill_weight = 0.6  // The part of the strain that rewards full bins.
 
@@ -44,8 +45,8 @@ fn anneal(take best: List<Bin>, goal: Int, heat: F64, seed: Int) -> List<Bin> {
   proved require every bin in best { bin.is_valid() }
   claim is_repacking(result, old best)
 
-  var search = Search(best, seed), least = search.cost(), steps = 0
-  for bin in best { tally(edit steps, steps_per_item * bin.items.size) }
+  var search = Search(best, seed), least = search.cost()
+  steps = search.steps_per_round()
   for remaining in reverse 0..steps {
     invariant is_repacking(best, old best) and is_repacking(bins_of(search.slots), old best)
 
@@ -105,6 +106,18 @@ type Search {
 
 // The lower, the better. Frames only break a tie in traffic.
 fn Search.cost(self) -> (Int, Int) { (@traffic, @frames) }
+
+// A step's time grows with the items in its two bins. So if the bins are more crowded than usual,
+// as they are with flags, the steps go by the bins instead. Such narrow items are easy to fit.
+fn Search.steps_per_round(self) -> Int {
+  var by_items = 0, by_bins = 0
+  for slot in @slots {
+    tally(edit by_items, steps_per_item * slot.bin.items.size)
+    if is_in_play(slot.bin) { tally(edit by_bins, steps_per_item * ordinary_bin) }
+  }
+
+  min(by_items, by_bins)
+}
 
 fn is_in_play(bin: Bin) -> Bool { bin.gap is none or not bin.items.is_empty() }
 
