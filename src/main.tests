@@ -791,3 +791,11 @@ test "three frames are chosen if their load is lower, however few identifiers ar
       == refusal("e needs 3 free identifiers, but has 2")
   })
 }
+
+test "a + doesn't let a bad receiver through" with scenarios {
+  with_tool(() => {
+    (receivers, bad) = each(("+10ms", "+10ms"), ("field +2nd", "+2nd"))
+    expect run_command("", input: "bitrate 250000\nlimit 10%\nvalue a e 8 10ms {receivers}\n")
+      == refusal("line 3: expected a receiver or a new line, but found \"{bad}\"")
+  })
+}
