@@ -119,6 +119,22 @@ test "a receiver may still be named by a number, or like a keyword" {
     == "nothing"
 }
 
+// Between them, these break every rule about a receiver's name.
+fn odd_names() -> List<Text> {
+  pieces: List<Text> = ["dash", "field", "0x", "1", "10", "2.5", "ms", "s", "a", "-", "%"]
+  pieces + pieces.flat_map(start => pieces.map(end => start + end))
+}
+
+test "a receiver is refused with a + exactly when it's refused without" {
+  earlier = each("", "dash", "field", "airfield")
+  for name in odd_names() {
+    for later in ["", "dash", "2nd"] {
+      plain = refused_line("{settings}value a e 8 1s {earlier} {name} {later}")
+      expect refused_line("{settings}value a e 8 1s {earlier} +{name} {later}") == plain
+    }
+  }
+}
+
 test "any two statements on one line are refused at that line" (
   generated: Sample,
   pick: u8,
