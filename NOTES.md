@@ -22,6 +22,7 @@ None.
 16. A sealed message that's too slow for one of its values is bad input, at that value's `field` line.
 17. No plan has a new frame whose values would all fit together in one run of bits that it leaves spare, in another frame of that sender that isn't sealed and is sent often enough.
 18. A message with no run of spare bits that's wide enough and sent often enough for any of its sender's new values doesn't affect where they go. So sealing it moves no value.
+19. A receiver's name is refused with a `+` exactly when it's refused without.
 
 ## Other rules
 - A load that equals the limit is acceptable, if its periods divide a week.
@@ -29,7 +30,7 @@ None.
 - Printed loads are rounded up to 0.01%, so the frames' figures may add up to a little more than the total.
 - A line ends with LF, CR LF or a lone CR. A vertical tab, U+0085, U+2028 or U+2029 is refused, even in a comment, since some editors show it as a line break. So is a form feed that has text on both sides.
 - Two statements on one line are refused. So that this can be told, a receiver can't be named like a period, such as `10ms`, or like an ID, or begin with a digit if an earlier one ends with `bitrate`, `identifier`, `value`, `message` or `field`.
-- A name is like an ID if it's `0x` and hex digits, however many, and with or without a `+` before it.
+- A name is like an ID if it's `0x` and hex digits, however many.
 - A `free` line may name a sender that has no new frame, or no value at all. Its identifiers still count as given.
 - If several senders have too few free identifiers, they're named on one line, in the order in which their frames would be printed.
 - A layout in service is refused as bad input if its fields overlap, run past the end of their message or belong to another sender, or if a value is in it twice.

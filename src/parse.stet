@@ -362,20 +362,21 @@ fn parse_receivers(words: [Str]) -> List<Receiver> {
 
   var receivers = List<Receiver>(), seen = Set<Text>(), follows_keyword = false
   for word in words {
+    name = word.trim_prefix("+")
+
     // If a line break is lost, the next statement could otherwise pass for more receivers. Its
     // period or an ID gives it away, or else a number after its keyword, which may be joined to a
     // name.
-    if micros_in(word) is not none
-        or is_like_id(word.trim_prefix("+"))
-        or (follows_keyword and word.get(0) is some('0'..='9')) {
+    if micros_in(name) is not none
+        or is_like_id(name)
+        or (follows_keyword and name.get(0) is some('0'..='9')) {
       fail unexpected(word, "a receiver or a new line")
     }
 
-    if ends_with_keyword(word) { follows_keyword = true }
-    name = parse_name(word.trim_prefix("+"))
+    if ends_with_keyword(name) { follows_keyword = true }
     if seen.has(name) { fail Mistake { reason: "receiver {name} is listed twice" } }
     seen.add(name)
-    receivers.push(Receiver { name, is_added: word.starts_with("+") })
+    receivers.push(Receiver { name: parse_name(name), is_added: word.starts_with("+") })
   }
 
   receivers
