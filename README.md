@@ -38,12 +38,34 @@ This is examples/haul.truck:
 | `identifier BITS` | The size of a CAN identifier: 11, or 29, which is the default. |
 | `value NAME SENDER WIDTH PERIOD RECEIVER...` | A value of 1 to 64 bits, and the longest period at which it may be sent, such as `12.5ms` or `1s`. Put `+` before a receiver that doesn't yet read a value that's in service. |
 | `message NAME SENDER PERIOD [BYTES] [ID] [sealed]` | A message in service, with 0 to 8 bytes of data, or 8 if that's left out, and the identifier that it keeps. If it's `sealed`, no plan may alter it. Its `field` lines follow it. |
-| `field VALUE OFFSET` | A value that's in that message, starting at a bit from 0 to 63. It has to end within the message's length. A value that's in no message is new. |
+| `field VALUE OFFSET` | A value that's in that message. OFFSET, from 0 to 63, is the lowest bit that it covers, and not a big-endian start bit (see below). It has to end within the message's length. A value that's in no message is new. |
 | `free SENDER ID...` | One or more identifiers that this sender's new frames may take, in any order. Several lines add up. |
 
 An ID is `0x` and hex digits of either case, up to 0x1FFFFFFF, or 0x7FF if the file says `identifier 11` anywhere. No identifier may be given twice. If a file has any ID, every message needs one.
 
 Any bit within a message's length that no field covers may be given to a new value, unless the message is sealed. So list counters, checksums and reserved bits as values with no receivers. Names are made of ASCII letters, digits, `_`, `-` and `.`, and `#` begins a comment, even in the middle of a word. If you join files, see that each ends with a line break, or a comment on its last line will hide the next file's first statement.
+
+## How bits are numbered
+Bit 0 is the least significant bit of the first byte, and bit 8 is that of the second. A field's offset is the lowest bit that it covers, and it runs up from there for its width. New values are little-endian, as in J1939: a new value at `bits 8-23` has its least significant bit at 8.
+
+**Don't copy a big-endian (Motorola) value's start bit from your database.** A DBC file gives such a value's most significant bit, which is 7 for a 16-bit `rpm` in the first two bytes. The input can't show byte order, so `field rpm 7` means bits 7-22, and an acceptable plan may put a new value at bits 0-6, on top of the real `rpm`.
+
+List the bits that the value really covers instead. Its byte order then doesn't matter, since a value in service never moves:
+- **If they're one run,** as they are for whole bytes or within one byte, give the lowest. That's `field rpm 0`.
+- **If they aren't,** list each run as a value of its own, with the same sender, period and receivers. A big-endian 12-bit `temp` with a start bit of 23 has all of the third byte, and the *top* half of the fourth. Those are bits 16-23 and 28-31, and not 16-27.
+
+This lists both safely, and leaves bits 24-27 and 32-63 open to new values:
+
+    value rpm        engine  16  10ms   dash
+    value temp_high  engine  8   100ms  dash
+    value temp_low   engine  4   100ms  dash
+
+    message ENG1 engine 10ms
+      field rpm 0
+      field temp_high 16
+      field temp_low 28
+
+If you aren't sure which bits a message uses, seal it.
 
 ## Output
 

@@ -230,3 +230,30 @@ test "nor does it when the search has a lot to do" (seed: u64) {
   truck = parse_truck(text)
   expect pack(with_useless_messages_sealed(truck)).places == pack(truck).places
 }
+
+// This is README.md's example. A big-endian value runs down from its start bit to the bottom of
+// that byte, and goes on from the top of the next.
+test "big-endian values that are listed by the bits they cover get no new value on top" {
+  var covered = Set<Int>()
+  for (start, width) in [(7, 16), (23, 12)] {
+    var bit = start
+    for _ in 0..width {
+      covered.add(bit)
+      bit = if bit % 8 == 0 { bit + 15 } else { bit - 1 }
+    }
+  }
+
+  in_service = """
+    value rpm        engine  16  10ms   dash
+    value temp_high  engine  8   100ms  dash
+    value temp_low   engine  4   100ms  dash
+
+    message ENG1 engine 10ms
+      field rpm 0
+      field temp_high 16
+      field temp_low 28
+    """
+  flags = List.filled_by(64, i => "value f{i} engine 1 10ms").join("\n")
+  places = packed("{in_service}\n{flags}")[3..]
+  for bit in 0..64 { expect places.has("ENG1 10ms {bit}") == not covered.has(bit) }
+}
