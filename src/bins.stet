@@ -24,7 +24,15 @@ pub fn usable_gaps(gaps: [Gap], items: [Item]) -> List<Gap> {
 
   // The longest period among the items of each width, or 0 if there are none.
   var slowest = [0; frame_bits + 1]
-  for item in items { slowest[item.width] = max(slowest[item.width], item.period) }
+  for at, item in items {
+    invariant every done in items[..at] { done.period <= slowest[done.width] }
+    invariant every width, period in slowest {
+      period == 0 or any done in items[..at] { done.width == width and done.period == period }
+    }
+
+    slowest[item.width] = max(slowest[item.width], item.period)
+  }
+
   gaps.filter(gap => slowest[..gap.width + 1].any(period => gap.period <= period))
 }
 
@@ -176,13 +184,16 @@ pub fn drop_needless_frames(bins: [Bin]) -> List<Bin> {
   var kept = List<Bin>(), spaces = Spaces {}
   in_order = bins.sorted_by(bin => (bin.period(), bin.gap is none))
   for at, bin in in_order {
-    invariant is_repacking(kept, in_order[..at]) and has_no_needless_frame(kept)
+    invariant is_repacking(kept, in_order[..at])
+    invariant spaces.has_all_room(kept)
+    invariant at == in_order.size or every earlier in kept { comes_before(earlier, in_order[at]) }
+    invariant every earlier in kept { earlier.gap is not none or earlier.items.size > 0 }
+    invariant has_no_needless_frame(kept)
 
     used = bin.items.sum(item => Int(item.width))
     if bin.gap is none and used == 0 { continue }
     if bin.gap is none and spaces.remove_tightest(used) is some((host, spare)) {
-      kept[host].items.extend(bin.items)
-      kept[host].items.sort_by(item => item.period)
+      kept[host].add_all(bin.items)
       if spare > used { spaces.add(host, spare - used) }
     } else {
       if used < bin.capacity() { spaces.add(kept.size, bin.capacity() - used) }
@@ -191,6 +202,26 @@ pub fn drop_needless_frames(bins: [Bin]) -> List<Bin> {
   }
 
   kept
+}
+
+// A gap comes before any new frame that it's sent often enough for.
+spec fn comes_before(first: Bin, second: Bin) -> Bool {
+  first.period() < second.period()
+    or (first.period() == second.period() and (first.gap is not none or second.gap is none))
+}
+
+fn Bin.add_all(edit self, items: [Item]) {
+  proved require @is_valid() and @could_take(items)
+  claim @is_valid() and @gap == old @gap and @period() == (old self).period()
+  claim total_width(@items) == total_width(old @items) + total_width(items)
+  claim every item: Item {
+    @items.count_of(item) == (old @items).count_of(item) + items.count_of(item)
+  }
+
+  claim @items.size >= old @items.size
+
+  @items.extend(items)
+  @items.sort_by(item => item.period)
 }
 
 // The bins that have room, filed by how much. Slot n has those with n + 1 spare bits, and bit n of
@@ -207,6 +238,21 @@ type Spaces {
       @filed.get(bin) == n + 1 and every j in 0..i { slot[j] != bin }
     }
   }
+  claim every bin: Size {
+    if @filed.get(bin) is some(spare) { 1 <= spare <= frame_bits and @slots[spare - 1].has(bin) }
+  }
+
+// Each bin is filed under the room that it has, if it has any, and nothing else is filed.
+spec fn Spaces.has_all_room(self, bins: [Bin]) -> Bool {
+  every bin: Size {
+    if bin < bins.size and total_width(bins[bin].items) < bins[bin].capacity() {
+      @filed.get(bin) is some(spare)
+        and total_width(bins[bin].items) + spare == bins[bin].capacity()
+    } else {
+      @filed.get(bin) is none
+    }
+  }
+}
 
 // Each bin that's filed has the room that it's filed under, and will do for this period.
 spec fn Spaces.are_open(self, bins: [Bin], period: Int) -> Bool {
@@ -241,7 +287,9 @@ fn Spaces.remove_tightest(edit self, width: Width) -> (Size, Width)? {
       and (old @filed).get(bin) == spare
       and identical(@filed, (old @filed).without(bin))
   } else {
-    identical(@filed, old @filed)
+    identical(@filed, old @filed) and every bin: Size {
+      if @filed.get(bin) is some(spare) { spare < width }
+    }
   }
 
   large_enough = @occupied >> (width - 1)

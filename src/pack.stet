@@ -57,7 +57,18 @@ pub fn pack(truck: Truck) -> Layout {
   draft.into_layout()
 }
 
-fn Sender.with_usable_gaps(self) -> Sender { Sender { ..self, gaps: usable_gaps(@gaps, @items) } }
+fn Sender.with_usable_gaps(self) -> Sender {
+  claim result.name == @name and result.items == @items
+  claim every gap: Gap {
+    result.gaps.has(gap) == (@gaps.has(gap) and is_usable(gap, @items))
+  }
+
+  claim if are_separate(@gaps) { are_separate(result.gaps) }
+  claim never panics
+  claim terminates
+
+  Sender { ..self, gaps: usable_gaps(@gaps, @items) }
+}
 
 // The bins are in order of their fastest items.
 fn Sender.packing(self) -> List<Bin> {
