@@ -188,6 +188,8 @@ pub fn drop_needless_frames(bins: [Bin]) -> List<Bin> {
     invariant spaces.has_all_room(kept)
     invariant at == in_order.size or every earlier in kept { comes_before(earlier, in_order[at]) }
     invariant every earlier in kept { earlier.gap is not none or earlier.items.size > 0 }
+
+    // A frame is only kept if no earlier bin has room for it, and no later one is any faster.
     invariant has_no_needless_frame(kept)
 
     used = bin.items.sum(item => Int(item.width))
