@@ -94,7 +94,11 @@ The heading of a message under 8 bytes gives its length, as in `AIR1 from brakes
 
 The load counts each frame at its longest on the wire, which is 80 bits, or 55 with 11-bit identifiers, plus 10 for each byte.
 
-The search is a heuristic, so a better plan may exist, even when this one is rejected. The same input always gets the same plan. The search takes up to about two milliseconds for each new value, and senders are planned in parallel: 6,000 values from 12 senders take about two seconds on four cores.
+The search looks for the lowest load, and of layouts with equal load, the one with the fewest new frames. It's a heuristic, so a better plan may exist, even when this one is rejected. But no plan has a new frame whose values would all fit in one run of bits that it leaves spare, in another frame of that sender that isn't sealed and is sent often enough. A message that no new value could use has no effect on where they go. The same input always gets the same plan.
+
+The search usually takes up to about two milliseconds for each new value, and senders are planned in parallel. 6,000 values from 12 senders take about two seconds on four cores, and 6,000 flags from one sender take about six. Two kinds of sender are slower:
+- **Many values of mixed widths can take up to about five milliseconds each,** above all if their periods differ. 6,000 of those took half a minute, and 20,000 took 75 seconds.
+- **Many thousands of messages with usable spare bits add to that.** 1,000 new values among 500,000 such messages took 25 milliseconds each.
 
 ## Sealing a message
 Seal a message that isn't yours to alter, because a standard or a supplier defines it. Otherwise a new value may land in its spare bits, where a dealer's service tool would read it as something else. End its line with `sealed`, in lower case:
@@ -152,7 +156,8 @@ The proofs cover the plan that the command works out, the report's first word an
   - A sealed message doesn't change in any way, and takes no new value.
   - Each new frame has 8 bytes.
   - No two fields share a bit, none runs past its frame's length, and no two frames share a name.
-- **Sealing one message leaves the others open.** The search is offered every spare bit in the sender's messages that aren't sealed. That it then uses them is only tested.
+- **Sealing one message leaves the others open.** The search is offered every run of spare bits that one of the sender's new values could use, in its messages that aren't sealed, and no other run. That it makes good use of them is only tested.
+- **No new frame is needless.** Once a sender's values are shared out, no new frame's values would all fit in the room that's left in another of its new frames, or in one of those runs, that's sent often enough. That this still holds once each value has its offset is only tested.
 - **A plan that's over the limit is never presented as acceptable,** with each frame counted at its own length. It gets neither `ACCEPTABLE` nor exit code 0.
 - **Given identifiers, a plan with a late frame is never presented as acceptable.** Each delay, and whether a frame is late, is exactly what the formula above gives. So in an acceptable plan, no value's delay is above its period. That the formula never understates a delay is only tested, on a simulated bus.
 - **Any other plan is accepted,** provided that its periods divide a week, as the usual ones do.
@@ -167,15 +172,17 @@ The proofs cover the plan that the command works out, the report's first word an
 
 **Only tested:**
 - That the input that's read is the file that you named, or else standard input.
-- That good input is accepted, that two statements on one line are refused, and what's said about bad input.
+- That good input is accepted, that two statements on one line are refused, and what's said about bad input. That a receiver's name is refused with a `+` exactly when it's refused without.
 - That decimals are read correctly, so that `12.5ms` is 12,500 microseconds.
 - That an identifier fits in 11 bits when it has to.
-- That a sender is only refused if it has fewer free identifiers than the layout has new frames for it. Another layout may need fewer, even at the same load.
+- That a sender is only refused if it has fewer free identifiers than the layout has new frames for it. Another layout may need fewer, at a higher load, or at the same load if the search missed it.
 - The size on the wire of a frame of each length, which the proofs about load and delay take as given.
 - That the printed identifiers are the highest choice, or else the lowest. Tests compare them with every choice, on small buses.
 - That the printed figures, layouts and lists match the plan. Tests read every part of the report back, for generated trucks that vary their bitrate, identifier, limit, periods, message lengths, seals, receivers and line ends. A script checks the layouts and the total load of a truck with 6,000 values. Identifiers, delays and late frames are read back for small, busy buses, and by a script for 6,000 frames on an overloaded one.
 - The numbering of new frames, that they're no faster than they need be, and that whole bytes start on byte boundaries.
 - That the rest of the command never hangs or crashes: reading the input, starting each sender's search, choosing identifiers, working out delays, checking the plan and writing the report.
-- How low the load is. The search matches an exhaustive one on 600 small problems, half of them among 100 gaps that are no help. On generated trucks, sealing a message gives the same layout as filling its gaps with dummy values.
+- How low the load is, and how few the new frames are at that load. The search matches an exhaustive one in both on 900 small problems, a third of them among 100 gaps that are no help.
+- That sealing a message gives the same layout as filling its gaps with dummy values, and moves no value if no new value could use it. Both are tried on generated trucks.
+- How long the search takes. A script times 6,000 flags, and checks that narrow values take no longer than ordinary ones.
 
 NOTES.md has the open questions, and the smaller rules.
