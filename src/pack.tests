@@ -214,12 +214,14 @@ fn with_useless_messages_sealed(truck: Truck) -> Truck {
 }
 
 test "sealing the messages that no new value could use moves no value" (sample: Sample) {
+  set_time_limit(120s)  // It packs each truck twice.
   truck = parse_truck(sample.text())
   expect pack(with_useless_messages_sealed(truck)).places == pack(truck).places
 }
 
 // An S message may be wide enough for one value and fast enough for another, and yet suit neither.
 test "nor does it when the search has a lot to do" (seed: u64) {
+  set_time_limit(120s)
   var rng = random.new(seed)
   var text = draw_tight_truck(edit rng) + "value slow e {rng.between(8, 64)} 1s\n"
   for i in 0..20 {
