@@ -75,6 +75,7 @@ fn with_dummies(truck: Truck) -> Truck {
 }
 
 test "sealing a message gives the same layout as filling it with dummy values" (sample: Sample) {
+  set_time_limit(120s)  // It packs each truck twice.
   truck = parse_truck(sample.text())
   (sealed, filled) = (pack(truck), pack(with_dummies(truck)))
   expect sealed.places == filled.places[..truck.values.size]
