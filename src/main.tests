@@ -21,6 +21,36 @@ test "the example gets its plan, from a file or from standard input" with scenar
   })
 }
 
+test "a file whose lines end with CR LF gets its plan" with scenarios {
+  with_tool(() => {
+    truck = """
+      bitrate 250000
+      limit 10%
+      message engine.1 engine 1s
+      value fan engine 11 100ms dash
+      value oil engine 8 100ms dash
+
+      """
+    scenarios.write_file("truck.txt", truck.replace("\n", "\r\n"))
+    expect run_command("truck.txt") == CommandResult {
+      stdout: """
+        ACCEPTABLE: the bus load is 0.71%, within the limit of 10.00%.
+
+        Receivers that need new software:
+          dash, to read fan oil
+        Senders that need new software: engine
+
+        engine.1 from engine every 1000ms, load 0.07% (in service)
+
+        engine.2 from engine every 100ms, load 0.64% (new)
+          bits 0-7   oil  needs 100ms  new
+          bits 8-18  fan  needs 100ms  new
+
+        """,
+    }
+  })
+}
+
 test "a value after a comment that ends with a lone CR still counts" with scenarios {
   with_tool(() => {
     outcome = run_command("", input: "bitrate 250000\nlimit 50%\n# c\rvalue a e 64 0.1ms d\r")
@@ -40,6 +70,7 @@ test "a plan that can't be written isn't a success" with scenarios {
 test "bad input gets a message and no plan" with scenarios {
   with_tool(() => {
     expect run_command("x") == refusal(`"x": no such file or folder`)
+    expect run_command("missing.truck") == refusal(`"missing.truck": no such file or folder`)
     expect run_command("", input: "limit 5%") == refusal("no bitrate is given")
     expect run_command("", input: "\nvalue a engine 65 1s")
       == refusal(`line 2: expected a width from 1 to 64 bits, but found "65"`)
@@ -71,6 +102,21 @@ test "a bitrate above 1,000,000 is refused, and 1,000,000 is allowed" with scena
 
         """,
     }
+  })
+}
+
+test "fields in service that share one bit get no plan" with scenarios {
+  with_tool(() => {
+    truck = """
+      bitrate 250000
+      limit 10%
+      value engine_speed engine 16 20ms dash
+      value torque engine 8 20ms gearbox
+      message EEC1 engine 20ms
+        field engine_speed 24
+        field torque 39
+      """
+    expect run_command("", input: truck) == refusal("line 7: torque overlaps another field of EEC1")
   })
 }
 

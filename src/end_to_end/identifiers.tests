@@ -32,6 +32,22 @@ test "each sender with too few identifiers is named, and there's no plan" with s
   })
 }
 
+test "a sender that has no free line is short of identifiers too" with scenarios {
+  with_tool(() => {
+    truck = """
+      bitrate 250000
+      limit 10%
+      value strut_left struts 64 50ms logger
+      value strut_right struts 64 50ms logger
+      value door cab 1 1s dash
+      free struts 0x18FF0047
+      """
+    expect run_command("", input: truck) == refusal(
+      "struts needs 2 free identifiers, but has 1; cab needs 1 free identifier, but has 0"
+    )
+  })
+}
+
 test "a new frame takes its sender's highest identifier, if it's on time there" with scenarios {
   with_tool(() => {
     truck = """

@@ -12,6 +12,72 @@ fn headings(outcome: CommandResult) -> List<Text> {
   outcome.stdout.lines().filter(line => line.contains(" from ")).map(line => copy line)
 }
 
+test "a value isn't split over the spare bits on both sides of a field" with scenarios {
+  with_tool(() => {
+    truck = """
+      bitrate 250000
+      limit 10%
+      value engine_speed engine 16 20ms dash
+      message EEC1 engine 20ms
+        field engine_speed 24
+      value hours engine 32 1s fleet
+      """
+    expect run_command("", input: truck) == CommandResult {
+      stdout: """
+        ACCEPTABLE: the bus load is 3.27%, within the limit of 10.00%.
+
+        Receivers that need new software:
+          fleet, to read hours
+        Senders that need new software: engine
+
+        EEC1 from engine every 20ms, load 3.20% (in service)
+          bits 24-39  engine_speed  needs 20ms  in service
+
+        engine.1 from engine every 1000ms, load 0.07% (new)
+          bits 0-31  hours  needs 1000ms  new
+
+        """,
+    }
+  })
+}
+
+test "new values fill the runs of bits that README.md's big-endian example leaves open"
+    with scenarios {
+  with_tool(() => {
+    truck = """
+      bitrate 250000
+      limit 10%
+      value rpm engine 16 10ms dash
+      value temp_high engine 8 100ms dash
+      value temp_low engine 4 100ms dash
+      message ENG1 engine 10ms
+        field rpm 0
+        field temp_high 16
+        field temp_low 28
+      value mode engine 4 100ms dash
+      value hours engine 32 1s fleet
+      """
+    expect run_command("", input: truck) == CommandResult {
+      stdout: """
+        ACCEPTABLE: the bus load is 6.40%, within the limit of 10.00%.
+
+        Receivers that need new software:
+          dash, to read mode
+          fleet, to read hours
+        Senders that need new software: engine
+
+        ENG1 from engine every 10ms, load 6.40% (in service)
+          bits 0-15   rpm        needs 10ms    in service
+          bits 16-23  temp_high  needs 100ms   in service
+          bits 24-27  mode       needs 100ms   new
+          bits 28-31  temp_low   needs 100ms   in service
+          bits 32-63  hours      needs 1000ms  new
+
+        """,
+    }
+  })
+}
+
 // The four messages take 25.6%, and each new frame takes 6.4%.
 test "no frame is formed for values that fit in a message's unused bits" with scenarios {
   with_tool(() => {

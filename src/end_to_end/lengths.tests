@@ -107,3 +107,17 @@ test "a bad length, or a field past a message's end, gets no plan" with scenario
       == refusal("line 5: brake_air runs past the end of AIR1")
   })
 }
+
+test "an offset past the end of any frame gets no plan, and its message is named" with scenarios {
+  with_tool(() => {
+    truck = """
+      bitrate 250000
+      limit 10%
+      value torque engine 8 20ms gearbox
+      message AIR1 engine 100ms 2
+        field torque 64
+      """
+    expect run_command("", input: truck)
+      == refusal(`line 5: expected an offset from 0 to 63, but found "64" in AIR1`)
+  })
+}

@@ -1,5 +1,5 @@
 // The bus load, and the verdict that follows from it.
-import server/scenarios { run_command }
+import server/scenarios { CommandResult, run_command }
 import ../main { example, with_tool }
 
 test "a truck with nothing on its bus has no load, and needs no new software" with scenarios {
@@ -24,6 +24,26 @@ test "a load that equals the limit is acceptable, and one above it is rejected" 
     expect over.exit_code == 1
     expect over.stdout.lines()[0]
       == "REJECTED: the bus load is 5.12%, over the limit of 5.11%. Don't install this plan."
+  })
+}
+
+// Eleven full frames at 11ms take exactly 64%.
+test "a load at the limit is rejected if it's counted high, as 11ms periods are" with scenarios {
+  with_tool(() => {
+    var truck = "bitrate 250000\nlimit 64%\n"
+    var stdout = """
+      REJECTED: the bus load is 64.01%, over the limit of 64.00%. Don't install this plan.
+
+      Receivers that need new software: (none)
+      Senders that need new software: (none)
+
+      """
+    for i in 1..=11 {
+      truck.add("message M{i} engine 11ms\n")
+      stdout.add("\nM{i} from engine every 11ms, load 5.82% (in service)\n")
+    }
+
+    expect run_command("", input: truck) == CommandResult { exit_code: 1, stdout }
   })
 }
 
