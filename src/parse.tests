@@ -1,5 +1,7 @@
 import ./samples { Sample, Style, Unit }
 
+const settings = "bitrate 250000\nlimit 10%\n"
+
 const sample = """
   bitrate 250000  # J1939
   limit 37.5%
@@ -13,8 +15,21 @@ const sample = """
   value oil engine 16 12.5ms dash
   """
 
+// What's wrong with the sample once these lines follow it, starting at line 11.
+fn complaint(lines: Str) -> Text {
+  _ = parse_truck("{sample}\n{lines}") catch e { return "{e.line else 0}: {e.reason}" }
+  "nothing"
+}
+
+fn refused_line(text: Str) -> Int? {
+  _ = parse_truck(text) catch e { return e.line }
+  none
+}
+
+// Whole trucks.
+
 test "reads every kind of statement" {
-  expect parse_truck(sample) == Truck {
+  expected = Truck {
     bus: Bus { bitrate: 250_000, identifier: :extended, limit: 3750 },
     messages: [Frame { name: "EEC1", sender: "engine", period: 20_000 }],
     values: [
@@ -43,7 +58,18 @@ test "reads every kind of statement" {
     ],
   }
 
-  expect parse_truck("identifier 11\n{sample}").bus.identifier == :standard
+  expect parse_truck(sample) == expected
+
+  short = Truck { ..expected, bus: Bus { ..expected.bus, identifier: :standard } }
+  expect parse_truck("identifier 11\n{sample}") == short
+
+  // Once a file has a free identifier, its message needs one too.
+  with_id = sample.replace("EEC1 engine 20ms", "EEC1 engine 20ms 0x100")
+  expect parse_truck("{with_id}\nfree engine 0x101") == Truck {
+    ..expected,
+    messages: [Frame { ..expected.messages[0], id: 0x100 }],
+    free: [FreeId { sender: "engine", id: 0x101 }],
+  }
 }
 
 test "a generated truck reads back, however it's written" (generated: Sample) {
@@ -74,6 +100,22 @@ test "a generated truck reads back, however it's written" (generated: Sample) {
   })
 }
 
+test "a mistake is reported with its line" {
+  expect complaint("limit 50%") == "11: the limit is given twice"
+  expect complaint("value oil brakes 8 1s") == "11: value oil is listed twice"
+  expect complaint("message EEC1 brakes 1s") == "11: message EEC1 is listed twice"
+  expect complaint("value air brakes 8 1s dash +dash") == "11: receiver dash is listed twice"
+  expect complaint("value air brakes 8")
+    == "11: expected value NAME SENDER WIDTH PERIOD RECEIVER..."
+  expect complaint("signal air")
+    == "11: expected bitrate, identifier, limit, value, message, field or free"
+  expect complaint("field oil 40") == "11: a field has to follow its message"
+  expect complaint("value air brakes 8 1s dash, logger")
+    == `11: expected a name made of ASCII letters, digits, _, - and ., but found "dash,"`
+}
+
+// Lines, and how they end.
+
 test "reads a file that was saved on Windows" {
   expect parse_truck("\u{feff}" + sample.replace("\n", "\r\n")) == parse_truck(sample)
 }
@@ -85,54 +127,15 @@ test "any line may end with LF, CR LF or CR, and each counts as one line" {
     == "13: the limit is given twice"
 }
 
-test "no other kind of line break can hide a statement" {
+test "an unusual line break is refused, so that it can't hide a statement" {
   start = each("# note", "value air brakes 8 1s")
   mark = each("\u{b}", "\u{c}", "\u{85}", "\u{2028}", "\u{2029}")
   expect complaint("{start}{mark}value fan engine 8 1ms")
     == "11: a line has to end with LF, CR LF or CR"
 }
 
-test "a page break between lines, and any other text in a comment, is allowed" {
+test "a page break may stand between lines, and a comment needn't be ASCII" {
   expect parse_truck("\u{c}\n# 90 °C\t… Å\n\u{c}{sample}") == parse_truck(sample)
-}
-
-test "a value or a message that's run into the line above isn't taken for receivers" {
-  (rest, number) = each(
-    ("value fan engine 8 1ms", "8"),
-    (" message M e 1ms", "1ms"),
-    (" message M e 100us", "100us"),
-    (" valve fan engine 8 1ms", "1ms"),
-  )
-  expect complaint("value air brakes 8 1s dash{rest}")
-    == `11: expected a receiver or a new line, but found "` + number + `"`
-}
-
-test "nor is a setting or a field, which has no period to give it away" {
-  (statement, number) =
-    each(("identifier 11", "11"), ("bitrate 125000", "125000"), ("field oil 0", "0"))
-  expect complaint("value air brakes 8 1s dash{each("", " ")}{statement}")
-    == `11: expected a receiver or a new line, but found "` + number + `"`
-}
-
-test "a receiver may still be named by a number, or like a keyword" {
-  expect complaint("value air brakes 8 1s {each("23 4wd", "23 airfield", "field dash")}")
-    == "nothing"
-}
-
-// Between them, these break every rule about a receiver's name.
-fn odd_names() -> List<Text> {
-  pieces: List<Text> = ["dash", "field", "0x", "1", "10", "2.5", "ms", "s", "a", "-", "%"]
-  pieces + pieces.flat_map(start => pieces.map(end => start + end))
-}
-
-test "a receiver is refused with a + exactly when it's refused without" {
-  earlier = each("", "dash", "field", "airfield")
-  for name in odd_names() {
-    for later in ["", "dash", "2nd"] {
-      plain = refused_line("{settings}value a e 8 1s {earlier} {name} {later}")
-      expect refused_line("{settings}value a e 8 1s {earlier} +{name} {later}") == plain
-    }
-  }
 }
 
 test "any two statements on one line are refused at that line" (
@@ -151,9 +154,36 @@ test "any two statements on one line are refused at that line" (
   }
 }
 
-fn refused_line(text: Str) -> Int? {
-  _ = parse_truck(text) catch e { return e.line }
-  none
+test "a value or a message that's run into the line above isn't taken for receivers" {
+  (rest, number) = each(
+    ("value fan engine 8 1ms", "8"),
+    (" message M e 1ms", "1ms"),
+    (" message M e 100us", "100us"),
+    (" valve fan engine 8 1ms", "1ms"),
+  )
+  expect complaint("value air brakes 8 1s dash{rest}")
+    == `11: expected a receiver or a new line, but found "` + number + `"`
+}
+
+test "a setting or a field that's run into the line above isn't taken for receivers" {
+  (statement, number) =
+    each(("identifier 11", "11"), ("bitrate 125000", "125000"), ("field oil 0", "0"))
+  expect complaint("value air brakes 8 1s dash{each("", " ")}{statement}")
+    == `11: expected a receiver or a new line, but found "` + number + `"`
+}
+
+// Settings and numbers.
+
+test "the bitrate and the limit have no default" {
+  expect parse_truck("") fails BadInput { line: none, reason: "no bitrate is given" }
+  expect parse_truck("bitrate 1") fails BadInput { line: none, reason: "no limit is given" }
+}
+
+test "a bitrate is refused at its line unless classic CAN can run at it" (drawn: Int, near: i8) {
+  for bitrate in [drawn, 1_000_000 + Int(near)] {
+    expect refused_line("limit 5%\nbitrate {bitrate}")
+      == if 1 <= bitrate <= 1_000_000 { none } else { 2 }
+  }
 }
 
 test "periods and limits are read exactly" {
@@ -173,31 +203,54 @@ test "a number that's out of range or has no unit is refused" {
   expect parse_identifier("12") fails Mistake { .. }
 }
 
-test "a bitrate is refused at its line unless classic CAN can run at it" (drawn: Int, near: i8) {
-  for bitrate in [drawn, 1_000_000 + Int(near)] {
-    expect refused_line("limit 5%\nbitrate {bitrate}")
-      == if 1 <= bitrate <= 1_000_000 { none } else { 2 }
+// Receivers' names.
+
+test "a receiver may be named by a number, or like a keyword" {
+  expect complaint("value air brakes 8 1s {each("23 4wd", "23 airfield", "field dash")}")
+    == "nothing"
+}
+
+test "a receiver can't be named like an identifier" {
+  word = each("0x1", "0xaB", "+0x1", "0x20000000", "0x10000000000000002")
+  expect complaint("value air brakes 8 1s dash {word}")
+    == `11: expected a receiver or a new line, but found "` + word + `"`
+}
+
+test "a receiver's name may be nearly an identifier, or begin with a digit after free" {
+  expect complaint("value air brakes 8 1s {each("0x", "0X1", "0x1g", "free 4wd")}") == "nothing"
+}
+
+// Between them, these break every rule about a receiver's name.
+fn odd_names() -> List<Text> {
+  pieces: List<Text> = ["dash", "field", "0x", "1", "10", "2.5", "ms", "s", "a", "-", "%"]
+  pieces + pieces.flat_map(start => pieces.map(end => start + end))
+}
+
+test "a receiver is refused with a + exactly when it's refused without" {
+  earlier = each("", "dash", "field", "airfield")
+  for name in odd_names() {
+    for later in ["", "dash", "2nd"] {
+      plain = refused_line("{settings}value a e 8 1s {earlier} {name} {later}")
+      expect refused_line("{settings}value a e 8 1s {earlier} +{name} {later}") == plain
+    }
   }
 }
 
-// What's wrong with the sample once these lines follow it, starting at line 11.
-fn complaint(lines: Str) -> Text {
-  _ = parse_truck("{sample}\n{lines}") catch e { return "{e.line else 0}: {e.reason}" }
-  "nothing"
+// Lengths and fields.
+
+test "a message has 0 to 8 bytes, and 8 if it doesn't say" {
+  length = each(0..=8)
+  expect parse_truck("{sample}\nmessage M engine 1s {length}").messages
+      .map(message => message.length)
+    == [8, length]
 }
 
-test "a mistake is reported with its line" {
-  expect complaint("limit 50%") == "11: the limit is given twice"
-  expect complaint("value oil brakes 8 1s") == "11: value oil is listed twice"
-  expect complaint("message EEC1 brakes 1s") == "11: message EEC1 is listed twice"
-  expect complaint("value air brakes 8 1s dash +dash") == "11: receiver dash is listed twice"
-  expect complaint("value air brakes 8")
-    == "11: expected value NAME SENDER WIDTH PERIOD RECEIVER..."
-  expect complaint("signal air")
-    == "11: expected bitrate, identifier, limit, value, message, field or free"
-  expect complaint("field oil 40") == "11: a field has to follow its message"
-  expect complaint("value air brakes 8 1s dash, logger")
-    == `11: expected a name made of ASCII letters, digits, _, - and ., but found "dash,"`
+test "a length that isn't 0 to 8 is refused at its line" {
+  word = each("9", "-1", "+2", "2.0", "2B", "two", "99999999999999999999")
+  expect complaint("message M engine 1s {word}")
+    == `11: expected a length from 0 to 8 bytes, but found "` + word + `"`
+  expect complaint("message M engine 1s 2 bytes")
+    == "11: expected message NAME SENDER PERIOD [BYTES] [ID] [sealed]"
 }
 
 test "a layout in service that breaks a rule is refused" {
@@ -211,38 +264,18 @@ test "a layout in service that breaks a rule is refused" {
   expect complaint("{two_fields} {each(48, 63)}") == "14: fan overlaps another field of M"
 }
 
-test "a message has 0 to 8 bytes, and 8 if it doesn't say" {
-  length = each(0..=8)
-  expect parse_truck("{sample}\nmessage M engine 1s {length}").messages
-      .map(message => message.length)
-    == [8, length]
-}
-
-test "any other length is refused at its line" {
-  word = each("9", "-1", "+2", "2.0", "2B", "two", "99999999999999999999")
-  expect complaint("message M engine 1s {word}")
-    == `11: expected a length from 0 to 8 bytes, but found "` + word + `"`
-  expect complaint("message M engine 1s 2 bytes")
-    == "11: expected message NAME SENDER PERIOD [BYTES] [ID] [sealed]"
-}
-
 test "a field that runs past its message's length is refused, and the message is named" {
   (length, offset) = (each(0..=8), each(0..64))
   expect complaint("message M engine 1s {length}\nfield oil {offset}")
     == if offset + 16 <= 8 * length { "nothing" } else { "12: oil runs past the end of M" }
 }
 
-test "so is one that starts past the end of any frame" {
+test "a field that starts past the end of any frame is refused, and the message is named" {
   expect complaint("message M engine 1s 2\nfield oil 64")
     == `12: expected an offset from 0 to 63, but found "64" in M`
 }
 
-test "the bitrate and the limit have no default" {
-  expect parse_truck("") fails BadInput { line: none, reason: "no bitrate is given" }
-  expect parse_truck("bitrate 1") fails BadInput { line: none, reason: "no limit is given" }
-}
-
-const settings = "bitrate 250000\nlimit 10%\n"
+// Identifiers.
 
 test "a message's identifier follows its length, or its period if it has none" {
   (words, length) = each(("", 8), ("0", 0), ("2", 2))
@@ -257,7 +290,7 @@ test "lines of free identifiers add up" {
     == ["struts 3", "struts 1", "hoist 10", "struts 2"]
 }
 
-test "anything else in place of an identifier is refused at its line" {
+test "an identifier that isn't 0x and hex digits, or is too high, is refused at its line" {
   start = each("message M engine 1s", "message M engine 1s 2", "free engine", "free engine 0x1")
   word = each(
     "0x",
@@ -312,15 +345,7 @@ test "if a file has any identifier, the first message without one is refused" {
   expect refused_line("{settings}{given}\nmessage A e 1s 2\nmessage B e 1s") == 4
 }
 
-test "a receiver can't be named like an identifier" {
-  word = each("0x1", "0xaB", "+0x1", "0x20000000", "0x10000000000000002")
-  expect complaint("value air brakes 8 1s dash {word}")
-    == `11: expected a receiver or a new line, but found "` + word + `"`
-}
-
-test "but it can have any other name that it could before" {
-  expect complaint("value air brakes 8 1s {each("0x", "0X1", "0x1g", "free 4wd")}") == "nothing"
-}
+// Seals.
 
 test "a message is sealed by the last word on its line" {
   (bytes, length) = each(("", 8), ("0", 0), ("8", 8))
@@ -353,7 +378,7 @@ test "a sealed message that's too slow for one of its values is refused at that 
     }
 }
 
-test "anything can still be named sealed" {
+test "a value, a sender, a receiver or a message may be named sealed" {
   parsed = parse_truck("{settings}value sealed sealed 8 1s sealed\nmessage sealed sealed 1s")
   expect parsed.messages == [Frame { name: "sealed", sender: "sealed", period: 1_000_000 }]
   expect parsed.values[0].receivers == [Receiver { name: "sealed" }]
