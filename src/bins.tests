@@ -10,7 +10,7 @@ test "the best packing lies between the bound and the first fill" (
   expect least_traffic(problem.items, problem.gaps) <= problem.best_cost().0 <= filled
 }
 
-test "the bound counts bits, wide values and the gaps that are fast enough" {
+test "the bound on traffic counts bits, wide values and the gaps that are fast enough" {
   week = 604_800_000_000
   expect least_traffic([Item(0, 32, week), Item(1, 32, week), Item(2, 1, week)], []) == 2
   expect least_traffic([Item(0, 33, week), Item(1, 33, week), Item(2, 33, week)], []) == 3

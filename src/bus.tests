@@ -4,7 +4,7 @@ fn full_frames(periods: [Period]) -> List<Frame> {
   periods.map(period => Frame { name: "M", sender: "engine", period })
 }
 
-test "loads, worked by hand" {
+test "loads match those worked out by hand" {
   expect j1939.load([]) == 0
 
   // 100 frames of 160 bits in each second are 16,000 of 250,000 bits.
@@ -16,12 +16,12 @@ test "loads, worked by hand" {
   expect j1939.load(full_frames([30_000, 30_000, 30_000])) == 640
 }
 
-test "the rarest frame still counts" {
+test "the rarest frame still counts toward the load" {
   expect j1939.load(full_frames([10_000, Int.max_value()])) == 641
 }
 
 // These are 1,000 frames a second, which is exactly 64%.
-test "a period that doesn't divide a week errs on the high side" {
+test "a period that doesn't divide a week makes the load err on the high side" {
   expect j1939.load(full_frames(List.filled(11, Period(11_000)))) == 6401
 }
 

@@ -23,7 +23,7 @@ test "a sender whose values fit in spare bits needs no identifier" {
   expect chosen("value a engine 8 1s\nmessage M engine 1s 0x5") == ["M 5"]
 }
 
-test "each sender that has too few is found" {
+test "each sender that has too few identifiers is found" {
   values = "value a struts 64 1s\nvalue b hoist 8 1s\nvalue c struts 64 1s\nvalue d cab 8 1s"
   expect chosen("{values}\nfree struts 0x1\nfree hoist 0x2 0x3") fails TooFewIds {
     shortages: [
@@ -81,7 +81,7 @@ fn are_on_time(bus: SmallBus, ids: [Int], first: Int) -> Bool {
   frames[first..].all(frame => bus.delay(frames, frame) is not none)
 }
 
-test "the choice is the highest that leaves no new frame late, or else the lowest" (seed: u64) {
+test "the identifiers are the highest with no new frame late, or else the lowest" (seed: u64) {
   var rng = random.new(seed)
   for _ in 0..5 {
     bus = draw_bus(edit rng)
@@ -102,7 +102,7 @@ test "no frame is left late if any choice, even one out of order, would have non
   }
 }
 
-test "the drawn buses often call for each kind of choice" {
+test "the drawn buses often call for each kind of choice of identifiers" {
   var rng = random.new(1), highest = 0, between = 0, lowest = 0
   for _ in 0..200 {
     bus = draw_bus(edit rng)

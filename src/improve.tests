@@ -39,7 +39,7 @@ test "two narrow values take a gap from a wider one" {
   expect total_traffic(bins) == 60_480_000
 }
 
-test "a frame of 64 flags can trade them" {
+test "the search can trade the values of a frame that has 64 flags" {
   var values = List.filled(64, (Width(1), 20))
   values.grow_by(2, (Width(32), 25))
   values.grow_by(2, (Width(33), 25))
@@ -48,7 +48,7 @@ test "a frame of 64 flags can trade them" {
   expect total_traffic(bins) == 30_240_000 + 3 * 24_192_000
 }
 
-test "every step leaves a valid packing, and its figures right" (
+test "every step of the search leaves a valid packing, and its figures right" (
   values: List<(Width, Pace)>,
   spaces: List<(Width, Pace)>,
   seed: u8,
