@@ -1,5 +1,5 @@
-import ./exhaustive { small_problem }
-import ./samples { Pace }
+import ./test_helpers/exhaustive { small_problem }
+import ./test_helpers/samples { Pace }
 
 test "the best packing lies between the bound and the first fill" (
   values: List<(Width, Pace)>,

@@ -1,9 +1,9 @@
 import random
-import ./buses { SmallBus, draw_bus }
+import ./test_helpers/small_bus { SmallBus, draw_bus }
 import ./pack { pack }
 import ./parse { parse_truck }
 import ./plan { Plan }
-import ./samples { Sample }
+import ./test_helpers/samples { Sample }
 
 // Says which identifier each frame has.
 fn chosen(statements: Str) -> List<Text> {

@@ -1,6 +1,6 @@
 import ./bins { Gap, first_fill, least_traffic }
-import ./exhaustive { Problem, small_problem }
-import ./samples { Pace }
+import ./test_helpers/exhaustive { Problem, small_problem }
+import ./test_helpers/samples { Pace }
 import ./truck { Place, Width }
 
 fn improved(items: [Item], gaps: [Gap]) -> List<Bin> {

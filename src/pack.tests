@@ -1,7 +1,7 @@
 import random
 import ./parse { parse_truck }
 import ./plan { Plan }
-import ./samples { Sample }
+import ./test_helpers/samples { Sample }
 
 // Packs a truck, and says where each value went.
 fn packed(statements: Str) -> List<Text> {

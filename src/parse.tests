@@ -1,4 +1,4 @@
-import ./samples { Sample, Style, Unit }
+import ./test_helpers/samples { Sample, Style, Unit }
 
 const settings = "bitrate 250000\nlimit 10%\n"
 

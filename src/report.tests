@@ -1,12 +1,12 @@
 // These tests read the printed plan as an engineer would, and judge it by the spec's rules. They
 // go by the generated sample, and use none of the program's own checks.
 import random
-import ./buses { draw_bus }
+import ./test_helpers/small_bus { draw_bus }
 import ./ids { choose_ids }
 import ./pack { pack }
 import ./parse { parse_truck }
 import ./plan { Layout }
-import ./samples { Hundredths, Sample, Unit, decimal, in_millis }
+import ./test_helpers/samples { Hundredths, Sample, Unit, decimal, in_millis }
 
 type PrintedField { value: Text, first: Int, last: Int, needs: Text, status: Text }
 

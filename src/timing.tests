@@ -1,5 +1,5 @@
 import random
-import ./buses { BusFrame, SmallBus, draw_bus }
+import ./test_helpers/small_bus { BusFrame, SmallBus, draw_bus }
 
 const j1939 = Bus { bitrate: 250_000, identifier: :extended, limit: 1000 }
 

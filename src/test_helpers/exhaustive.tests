@@ -1,7 +1,7 @@
 // Small packing problems, and their best cost, which is found by trying every packing.
-import ./bins { Gap, Item }
+import ../bins { Gap, Item }
 import ./samples { Pace }
-import ./truck { Place, Width }
+import ../truck { Place, Width }
 
 pub data Problem { items: List<Item>, gaps: List<Gap> }
 
