@@ -1,5 +1,10 @@
 import ./test_helpers/exhaustive { small_problem }
 import ./test_helpers/samples { Pace }
+import ./test_helpers/week { week_micros }
+
+fn weekly_items(widths: [Width]) -> List<Item> {
+  List.filled_by(widths.size, i => Item(i, widths[i], week_micros))
+}
 
 test "the best packing lies between the bound and the first fill" (
   values: List<(Width, Pace)>,
@@ -11,11 +16,10 @@ test "the best packing lies between the bound and the first fill" (
 }
 
 test "the bound on traffic counts bits, wide values and the gaps that are fast enough" {
-  week = 604_800_000_000
-  expect least_traffic([Item(0, 32, week), Item(1, 32, week), Item(2, 1, week)], []) == 2
-  expect least_traffic([Item(0, 33, week), Item(1, 33, week), Item(2, 33, week)], []) == 3
+  expect least_traffic(weekly_items([32, 32, 1]), []) == 2
+  expect least_traffic(weekly_items([33, 33, 33]), []) == 3
 
-  gap = Gap { start: Place { frame: 0, offset: 0 }, width: 8, period: week }
-  expect least_traffic([Item(0, 8, week)], [gap]) == 0
-  expect least_traffic([Item(0, 8, week / 2)], [gap]) == 2
+  gap = Gap { start: Place { frame: 0, offset: 0 }, width: 8, period: week_micros }
+  expect least_traffic([Item(0, 8, week_micros)], [gap]) == 0
+  expect least_traffic([Item(0, 8, week_micros / 2)], [gap]) == 2
 }

@@ -1,6 +1,7 @@
 import ./bins { Gap, first_fill, least_traffic }
 import ./test_helpers/exhaustive { Problem, small_problem }
 import ./test_helpers/samples { Pace }
+import ./test_helpers/week { week_micros }
 import ./truck { Place, Width }
 
 fn improved(items: [Item], gaps: [Gap]) -> List<Bin> {
@@ -72,7 +73,7 @@ test "every step of the search leaves a valid packing, and its figures right" (
 
 fn cost_of(bins: [Bin]) -> (Int, Int) {
   added = bins.filter(bin => bin.gap is none and not bin.items.is_empty())
-  (added.sum(bin => 604_800_000_000 / bin.items[0].period), added.size)
+  (added.sum(bin => week_micros / bin.items[0].period), added.size)
 }
 
 fn draw_problem(edit rng: random.Rng) -> Problem {

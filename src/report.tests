@@ -2,11 +2,12 @@
 // go by the generated sample, and use none of the program's own checks.
 import random
 import ./test_helpers/small_bus { draw_bus }
-import ./ids { choose_ids }
 import ./pack { pack }
 import ./parse { parse_truck }
 import ./plan { Layout }
 import ./test_helpers/samples { Hundredths, Sample, Unit, decimal, in_millis }
+import ./test_helpers/week { week_micros, week_seconds }
+import ./test_helpers/plans { checked_plan, plan_for }
 
 type PrintedField { value: Text, first: Int, last: Int, needs: Text, status: Text }
 
@@ -20,10 +21,10 @@ type PrintedFrame {
   fields: List<PrintedField> = [],
 }
 
-fn printed(sample: Sample) -> Text { printed_with(sample, pack(parse_truck(sample.text()))) }
+fn printed(sample: Sample) -> Text { report(plan_for(sample.text())) }
 
 fn printed_with(sample: Sample, layout: Layout) -> Text {
-  report(Plan.checked(parse_truck(sample.text()), layout) else panic("the layout breaks a rule"))
+  report(checked_plan(parse_truck(sample.text()), layout))
 }
 
 fn number(word: Str) -> Int { word.to_int() else panic("expected a number") }
@@ -71,11 +72,11 @@ fn needed_micros(sample: Sample, message: Int) -> Int {
 // In hundredths of a percent, with both roundings as README.md and NOTES.md give them.
 fn expected_load(sample: Sample, frames: [PrintedFrame]) -> i128 {
   bits = frames.sum(frame => {
-    604_800_000_000.ceil_div(frame.micros) * (sample.identifier.overhead_bits + 10 * frame.length)
+    week_micros.ceil_div(frame.micros) * (sample.identifier.overhead_bits + 10 * frame.length)
   })
 
   used = i128(bits) * 10_000
-  available = i128(sample.bitrate.bits_per_second()) * 604_800
+  available = i128(sample.bitrate.bits_per_second()) * week_seconds
   used / available + Int(used % available != 0)
 }
 
@@ -212,23 +213,20 @@ test "a sender is named exactly when it has a new value or a faster message" (sa
 
 test "a heading gives a length that's under 8 bytes" {
   (length, shown) = each((0, "0 bytes, "), (1, "1 byte, "), (7, "7 bytes, "), (8, ""))
-  parsed = parse_truck("bitrate 250000\nlimit 5%\nmessage M engine 100ms {length}")
-  plan = Plan.checked(parsed, pack(parsed)) else panic("the layout breaks a rule")
+  plan = plan_for("bitrate 250000\nlimit 5%\nmessage M engine 100ms {length}")
   expect report(plan).contains("\nM from engine every 100ms, {shown}load ")
 }
 
 test "a heading gives an identifier in eight upper-case digits, or three" {
   (bits, shown) = each((29, "0x000000AB"), (11, "0x0AB"))
-  parsed = parse_truck("bitrate 250000\nlimit 5%\nidentifier {bits}\nmessage M engine 1s 2 0xab")
-  plan = Plan.checked(parsed, pack(parsed)) else panic("the layout breaks a rule")
+  plan = plan_for("bitrate 250000\nlimit 5%\nidentifier {bits}\nmessage M engine 1s 2 0xab")
   expect report(plan).contains("\nM from engine every 1000ms, 2 bytes, id {shown}, ")
 }
 
 test "the delays, the late frames and the verdict follow from the printed identifiers" (seed: u64) {
   var rng = random.new(seed)
   bus = draw_bus(edit rng)
-  parsed = parse_truck(bus.text())
-  plan = Plan.checked(parsed, choose_ids(parsed, pack(parsed))) else panic("it breaks a rule")
+  plan = plan_for(bus.text())
   lines = report(plan).lines()
   headings = lines.filter(line => line.contains(" from ")).map(line => line.split_text(", ").list())
   ids = headings.map(parts => {

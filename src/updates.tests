@@ -1,5 +1,5 @@
-import ./pack { pack }
 import ./parse { parse_truck }
+import ./test_helpers/plans { plan_for }
 
 const description = """
   bitrate 250000
@@ -23,7 +23,5 @@ test "only the receivers with something new to read need software" {
 }
 
 test "a sender needs software for a new value or a shorter period" {
-  parsed = parse_truck(description)
-  plan = Plan.checked(parsed, pack(parsed)) else panic("the layout is valid")
-  expect senders_to_update(plan) == ["brakes", "engine"]
+  expect senders_to_update(plan_for(description)) == ["brakes", "engine"]
 }

@@ -1,6 +1,7 @@
 // Small packing problems, and their best cost, which is found by trying every packing.
 import ../bins { Gap, Item }
 import ./samples { Pace }
+import ./week { week_micros }
 import ../truck { Place, Width }
 
 pub data Problem { items: List<Item>, gaps: List<Gap> }
@@ -29,7 +30,7 @@ pub fn Problem.best_cost(self) -> (Int, Int) {
 fn best_from(items: [Item], spaces: [Space]) -> (Int, Int) {
   item = items.first() else {
     added = spaces.filter(space => space.is_new)
-    return (added.sum(space => 604_800_000_000 / space.period), added.size)
+    return (added.sum(space => week_micros / space.period), added.size)
   }
 
   var choices = copy spaces
