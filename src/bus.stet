@@ -30,18 +30,18 @@ pub data Frame {
 pub fn Frame.data_bits(self) -> Int { 8 * @length }
 
 // The two sizes of CAN identifier. `overhead_bits` is what a frame with no data takes on the cable.
-pub table Identifier | bits: u8 | overhead_bits: u8 | highest: Id | hex_digits: u8 {
-  standard           | 11       | 55                | 0x7FF       | 3
-  extended           | 29       | 80                | max_id      | 8
+pub table IdSize | bits: u8 | overhead_bits: u8 | highest: Id | hex_digits: u8 {
+  standard       | 11       | 55                | 0x7FF       | 3
+  extended       | 29       | 80                | max_id      | 8
 }
 
 // The most that a frame can take on the cable, with its header, its checksum, the worst case of
 // stuff bits and the gap that follows it.
-pub fn Identifier.wire_bits(self, length: Length) -> Int { @overhead_bits + 10 * length }
+pub fn IdSize.wire_bits(self, length: Length) -> Int { @overhead_bits + 10 * length }
 
-pub fn Identifier.text_of(self, id: Id) -> Text { "0x{id.hex(@hex_digits).upper_ascii()}" }
+pub fn IdSize.text_of(self, id: Id) -> Text { "0x{id.hex(@hex_digits).upper_ascii()}" }
 
-pub data Bus { bitrate: Bitrate, identifier: Identifier, limit: Limit }
+pub data Bus { bitrate: Bitrate, id_size: IdSize, limit: Limit }
 
 pub fn sends_per_week(period: Period) -> Int {
   claim (result - 1) * period < week_micros <= result * period
@@ -62,7 +62,7 @@ pub fn Bus.load(self, frames: [Frame]) -> i128 {
   for at, frame in frames {
     invariant every span: Size { @bits_due(frames[..at], span) * week_micros <= bits * span }
 
-    bits += sends_per_week(frame.period) * @identifier.wire_bits(frame.length)
+    bits += sends_per_week(frame.period) * @id_size.wire_bits(frame.length)
   }
 
   used = bits * 10_000
@@ -78,7 +78,7 @@ pub spec fn Bus.takes_at_most(self, frames: [Frame], span: Int, share: Int) -> B
 
 // Each frame counts at its own length.
 spec fn Bus.bits_due(self, frames: [Frame], span: Int) -> Int {
-  frames.sum(frame => (span / frame.period) * @identifier.wire_bits(frame.length))
+  frames.sum(frame => (span / frame.period) * @id_size.wire_bits(frame.length))
 }
 
 pub spec fn all_divide_week(frames: [Frame]) -> Bool {

@@ -1,4 +1,4 @@
-const j1939 = Bus { bitrate: 250_000, identifier: :extended, limit: 4000 }
+const j1939 = Bus { bitrate: 250_000, id_size: :extended, limit: 4000 }
 
 fn full_frames(periods: [Period]) -> List<Frame> {
   periods.map(period => Frame { name: "M", sender: "engine", period })
@@ -9,7 +9,7 @@ test "loads match those worked out by hand" {
 
   // 100 frames of 160 bits in each second are 16,000 of 250,000 bits.
   expect j1939.load(full_frames([10_000])) == 640
-  expect Bus { ..j1939, identifier: :standard }.load(full_frames([10_000])) == 540
+  expect Bus { ..j1939, id_size: :standard }.load(full_frames([10_000])) == 540
 
   // Each of these takes 2.1333…%, so rounding them one at a time would give too much.
   expect j1939.load(full_frames([30_000])) == 214
@@ -32,8 +32,8 @@ test "the load may be far above the whole cable" {
 // A stuff bit can follow the first five bits, and then every four, up to the end of the checksum.
 test "a frame's size on the wire follows from its format" {
   length = Length(each(0..=8))
-  for (identifier, header) in [(Identifier.standard, 19), (Identifier.extended, 39)] {
+  for (id_size, header) in [(IdSize.standard, 19), (IdSize.extended, 39)] {
     stuffed = header + 8 * length + 15
-    expect identifier.wire_bits(length) == stuffed + (stuffed - 1) / 4 + 13
+    expect id_size.wire_bits(length) == stuffed + (stuffed - 1) / 4 + 13
   }
 }

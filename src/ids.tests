@@ -1,9 +1,9 @@
 import random
-import ./test_helpers/small_bus { SmallBus, draw_bus }
 import ./pack { pack }
 import ./parse { parse_truck }
 import ./plan { Plan }
 import ./test_helpers/samples { Sample }
+import ./test_helpers/small_bus { SmallBus, draw_bus }
 
 // Says which identifier each frame has.
 fn chosen(statements: Str) -> List<Text> {

@@ -4,7 +4,7 @@ must only panic explicitly
 part proofs/parse
 
 import ./bus {
-  Bitrate, Bus, Frame, Id, Identifier, Length, Limit, Period, frame_bits, frame_bytes, max_bitrate,
+  Bitrate, Bus, Frame, Id, IdSize, Length, Limit, Period, frame_bits, frame_bytes, max_bitrate,
 }
 import ./truck {
   FreeId, Offset, Place, Receiver, Truck, Value, Width, are_given_once, are_laid_out, field_mask,
@@ -22,7 +22,7 @@ type FieldLine { line: Int, value: Text, place: Place }
 
 type Draft {
   bitrate: Bitrate? = none,
-  identifier: Identifier? = none,
+  id_size: IdSize? = none,
   limit: Limit? = none,
   values: Map<Text, Value> = Map(),
   messages: List<Frame> = [],
@@ -61,7 +61,7 @@ spec fn describes(lines: [Text], truck: Truck) -> Bool {
     and count_statements("message", lines) == truck.messages.size
     and count_statements("field", lines)
       == truck.values.count(value => value.in_service is not none)
-    and (count_statements("identifier", lines) > 0 or truck.bus.identifier == :extended)
+    and (count_statements("identifier", lines) > 0 or truck.bus.id_size == :extended)
     and are_all_listed(truck.free, lines)
 }
 
@@ -79,7 +79,7 @@ fn parse_lines(lines: [Text]) -> Truck fails BadInput {
     invariant count_statements("value", lines[..index]) == draft.values.size
     invariant count_statements("message", lines[..index]) == draft.messages.size
     invariant count_statements("field", lines[..index]) == draft.fields.size
-    invariant count_statements("identifier", lines[..index]) == Int(draft.identifier is not none)
+    invariant count_statements("identifier", lines[..index]) == Int(draft.id_size is not none)
     invariant are_all_listed(draft.free, lines)
 
     if has_unusual_break(line) {
@@ -105,12 +105,12 @@ fn parse_lines(lines: [Text]) -> Truck fails BadInput {
   bitrate = draft.bitrate else fail BadInput { line: none, reason: "no bitrate is given" }
   limit = draft.limit else fail BadInput { line: none, reason: "no limit is given" }
 
-  identifier = draft.identifier else :extended
-  draft.check_ids(identifier)
+  id_size = draft.id_size else :extended
+  draft.check_ids(id_size)
 
   spec complete = draft
   parsed = Truck {
-    bus: Bus { bitrate, identifier, limit },
+    bus: Bus { bitrate, id_size, limit },
     values: with_fields(draft.values, draft.fields, draft.messages),
     messages: draft.messages,
     free: draft.free,
@@ -148,8 +148,8 @@ fn Draft.add_statement(edit self, words: [Str], line: Int) {
     @values.size == old @values.size + Int(is_a("value", words))
       and @messages.size == old @messages.size + Int(is_a("message", words))
       and @fields.size == old @fields.size + Int(is_a("field", words))
-      and Int(@identifier is not none)
-        == Int(old @identifier is not none) + Int(is_a("identifier", words))
+      and Int(@id_size is not none)
+        == Int(old @id_size is not none) + Int(is_a("identifier", words))
   }
 
   claim if succeeds {
@@ -159,7 +159,7 @@ fn Draft.add_statement(edit self, words: [Str], line: Int) {
   open_message = @open_message.take()
   match words {
     ["bitrate", number] => set_once(edit @bitrate, parse_bitrate(number), "bitrate")
-    ["identifier", bits] => set_once(edit @identifier, parse_identifier(bits), "identifier")
+    ["identifier", bits] => set_once(edit @id_size, parse_id_size(bits), "identifier")
     ["limit", percent] => set_once(edit @limit, parse_limit(percent), "limit")
     ["value", name, sender, width, period, ..] => {
       if @values.has(name) { fail Mistake { reason: "value {name} is listed twice" } }
@@ -229,7 +229,7 @@ fn Draft.add_free(edit self, sender: Text, words: [Str], line: Int) {
 }
 
 // These rules depend on lines that may come later, so they're checked at the end.
-fn Draft.check_ids(self, identifier: Identifier) {
+fn Draft.check_ids(self, id_size: IdSize) {
   claim if succeeds {
     @id_lines.is_empty() or every message in @messages { message.id is not none }
   }
@@ -245,11 +245,8 @@ fn Draft.check_ids(self, identifier: Identifier) {
   }
 
   for id, line in @id_lines {
-    if id > identifier.highest {
-      fail BadInput {
-        line,
-        reason: "{identifier.text_of(id)} needs more than {identifier.bits} bits",
-      }
+    if id > id_size.highest {
+      fail BadInput { line, reason: "{id_size.text_of(id)} needs more than {id_size.bits} bits" }
     }
   }
 }
@@ -397,10 +394,10 @@ fn parse_bitrate(word: Str) -> Bitrate {
     else fail unexpected(word, "a bitrate such as 250000, and at most {max_bitrate}")
 }
 
-fn parse_identifier(word: Str) -> Identifier {
+fn parse_id_size(word: Str) -> IdSize {
   claim if succeeds { spells(word, result.bits) }
 
-  Identifier.all.first_where(kind => word == "{kind.bits}") else fail unexpected(word, "11 or 29")
+  IdSize.all.first_where(size => word == "{size.bits}") else fail unexpected(word, "11 or 29")
 }
 
 // Refuses an identifier that's in `lines` already, and otherwise adds it.

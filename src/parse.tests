@@ -30,7 +30,7 @@ fn refused_line(text: Str) -> Int? {
 
 test "reads every kind of statement" {
   expected = Truck {
-    bus: Bus { bitrate: 250_000, identifier: :extended, limit: 3750 },
+    bus: Bus { bitrate: 250_000, id_size: :extended, limit: 3750 },
     messages: [Frame { name: "EEC1", sender: "engine", period: 20_000 }],
     values: [
       Value {
@@ -60,7 +60,7 @@ test "reads every kind of statement" {
 
   expect parse_truck(sample) == expected
 
-  short = Truck { ..expected, bus: Bus { ..expected.bus, identifier: :standard } }
+  short = Truck { ..expected, bus: Bus { ..expected.bus, id_size: :standard } }
   expect parse_truck("identifier 11\n{sample}") == short
 
   // Once a file has a free identifier, its message needs one too.
@@ -75,7 +75,7 @@ test "reads every kind of statement" {
 test "a generated truck reads back, however it's written" (generated: Sample) {
   parsed = parse_truck(generated.text())
   expect parsed.bus.bitrate == generated.bitrate.bits_per_second()
-  expect parsed.bus.identifier.overhead_bits == generated.identifier.overhead_bits
+  expect parsed.bus.id_size.overhead_bits == generated.id_size.overhead_bits
   expect parsed.bus.limit == generated.limit
   expect parsed.messages == List.filled_by(generated.messages.size, i => Frame {
     name: generated.message_name(i),
@@ -200,7 +200,7 @@ test "a number that's out of range or has no unit is refused" {
   expect parse_width(each("0", "65", "8.0", "99999999999999999999")) fails Mistake { .. }
   expect parse_offset(each("-1", "64"), "M") fails Mistake { .. }
   expect parse_bitrate(each("0", "250k", "99999999999999999999")) fails Mistake { .. }
-  expect parse_identifier("12") fails Mistake { .. }
+  expect parse_id_size("12") fails Mistake { .. }
 }
 
 // Receivers' names.

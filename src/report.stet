@@ -80,7 +80,7 @@ fn heading(plan: Plan, index: Size) -> Text {
   }
 
   timing = if frame.id is some(id) {
-    ", id {plan.truck.bus.identifier.text_of(id)}, {delay_text(plan.delays[index])}"
+    ", id {plan.truck.bus.id_size.text_of(id)}, {delay_text(plan.delays[index])}"
   } else {
     ""
   }

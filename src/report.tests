@@ -1,13 +1,13 @@
 // These tests read the printed plan as an engineer would, and judge it by the spec's rules. They
 // go by the generated sample, and use none of the program's own checks.
 import random
-import ./test_helpers/small_bus { draw_bus }
 import ./pack { pack }
 import ./parse { parse_truck }
 import ./plan { Layout }
-import ./test_helpers/samples { Hundredths, Sample, Unit, decimal, in_millis }
-import ./test_helpers/week { week_micros, week_seconds }
 import ./test_helpers/plans { checked_plan, plan_for }
+import ./test_helpers/samples { Hundredths, Sample, Unit, decimal, in_millis }
+import ./test_helpers/small_bus { draw_bus }
+import ./test_helpers/week { week_micros, week_seconds }
 
 type PrintedField { value: Text, first: Int, last: Int, needs: Text, status: Text }
 
@@ -72,7 +72,7 @@ fn needed_micros(sample: Sample, message: Int) -> Int {
 // In hundredths of a percent, with both roundings as README.md and NOTES.md give them.
 fn expected_load(sample: Sample, frames: [PrintedFrame]) -> i128 {
   bits = frames.sum(frame => {
-    week_micros.ceil_div(frame.micros) * (sample.identifier.overhead_bits + 10 * frame.length)
+    week_micros.ceil_div(frame.micros) * (sample.id_size.overhead_bits + 10 * frame.length)
   })
 
   used = i128(bits) * 10_000

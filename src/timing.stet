@@ -24,7 +24,7 @@ pub spec fn sends(bitrate: Bitrate, period: Period, wait: Size) -> Int {
 pub spec fn bits_sent(bus: Bus, frame: Frame, wait: Size) -> Int {
   claim result >= 0
 
-  bus.identifier.wire_bits(frame.length) * sends(bus.bitrate, frame.period, wait)
+  bus.id_size.wire_bits(frame.length) * sends(bus.bitrate, frame.period, wait)
 }
 
 // While identifiers are being chosen, a frame that has none yet counts as ahead of all that do.
@@ -40,11 +40,11 @@ pub spec fn bits_ahead(bus: Bus, frames: [Frame], id: Int, wait: Size) -> Int {
 
 // A frame's wait is the least that equals this sum.
 pub spec fn wait_sum(bus: Bus, frames: [Frame], id: Int, wait: Size) -> Int {
-  bus.identifier.wire_bits(8) + bits_ahead(bus, frames, id, wait)
+  bus.id_size.wire_bits(8) + bits_ahead(bus, frames, id, wait)
 }
 
 pub spec fn is_soon_enough(bus: Bus, frame: Frame, wait: Int) -> Bool {
-  (wait + bus.identifier.wire_bits(frame.length)) * 1_000_000
+  (wait + bus.id_size.wire_bits(frame.length)) * 1_000_000
     <= min(frame.period, 10_000_000) * bus.bitrate
 }
 
@@ -62,7 +62,7 @@ pub spec fn is_delay(bus: Bus, frames: [Frame], frame: Frame, delay: Delay) -> B
       is_wait(bus, frames, id, wait)
         and is_soon_enough(bus, frame, wait)
         and micros
-          == ((wait + bus.identifier.wire_bits(frame.length)) * 1_000_000).ceil_div(bus.bitrate)
+          == ((wait + bus.id_size.wire_bits(frame.length)) * 1_000_000).ceil_div(bus.bitrate)
     }
   }
 }
@@ -79,7 +79,7 @@ pub fn delays_of(bus: Bus, frames: [Frame]) -> List<Delay> {
     and every i, frame in frames { is_delay(bus, frames, frame, result[i]) }
 
   var delays = List.filled(frames.size, Delay.late)
-  var ahead = Traffic(bus, blocking: bus.identifier.wire_bits(frame_bytes))
+  var ahead = Traffic(bus, blocking: bus.id_size.wire_bits(frame_bytes))
   order = in_id_order(frames)
   spec var bound = 0
   for at, index in order {
@@ -97,7 +97,7 @@ pub fn delays_of(bus: Bus, frames: [Frame]) -> List<Delay> {
     }
 
     if ahead.wait_within(longest_wait(bus, frame)) is some(wait) {
-      bits = wait + bus.identifier.wire_bits(frame.length)
+      bits = wait + bus.id_size.wire_bits(frame.length)
       delays[index] = :micros((bits * second).ceil_div(bus.bitrate))
     }
 
@@ -131,7 +131,7 @@ pub fn rank(frame: Frame) -> Int { frame.id else panic("each frame has an identi
 pub fn longest_wait(bus: Bus, frame: Frame) -> Int {
   claim every wait: Size { is_soon_enough(bus, frame, wait) == (wait <= result) }
 
-  min(frame.period, max_delay) * bus.bitrate / second - bus.identifier.wire_bits(frame.length)
+  min(frame.period, max_delay) * bus.bitrate / second - bus.id_size.wire_bits(frame.length)
 }
 
 // The frames that go first, after `blocking` bits that are already on the wire.
@@ -169,7 +169,7 @@ pub fn Traffic.add(edit self, frame: Frame) {
     @due(wait) == (old self).due(wait) + bits_sent(@bus, frame, wait)
   }
 
-  @bits_by_period.get_or_insert(frame.period, 0) += @bus.identifier.wire_bits(frame.length)
+  @bits_by_period.get_or_insert(frame.period, 0) += @bus.id_size.wire_bits(frame.length)
   @enough = none
 }
 
@@ -179,7 +179,7 @@ pub fn Traffic.remove(edit self, frame: Frame) {
     @due(wait) == (old self).due(wait) - bits_sent(@bus, frame, wait)
   }
 
-  left = @bits_by_period[frame.period] - @bus.identifier.wire_bits(frame.length)
+  left = @bits_by_period[frame.period] - @bus.id_size.wire_bits(frame.length)
   if left == 0 {
     @bits_by_period.swap_remove(frame.period)
   } else {

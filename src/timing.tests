@@ -1,7 +1,7 @@
 import random
 import ./test_helpers/small_bus { BusFrame, SmallBus, draw_bus }
 
-const j1939 = Bus { bitrate: 250_000, identifier: :extended, limit: 1000 }
+const j1939 = Bus { bitrate: 250_000, id_size: :extended, limit: 1000 }
 
 // Full frames, in order of identifier.
 fn ranked(periods: [Period]) -> List<Frame> {
@@ -48,7 +48,7 @@ fn delays_for(small: SmallBus, frames: [BusFrame]) -> List<Int?> {
   bus = Bus {
     ..j1939,
     bitrate: small.bitrate,
-    identifier: if small.id_bits == 11 { :standard } else { :extended },
+    id_size: if small.id_bits == 11 { :standard } else { :extended },
   }
 
   delays = delays_of(bus, frames.map(frame => Frame {

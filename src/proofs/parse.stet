@@ -21,9 +21,9 @@ spec fn count_statements(keyword: [u8], lines: [Text]) -> Int {
 
 // The truck has what a statement says. `earlier` is the number of messages above that statement.
 spec fn is_in_truck(words: [List<u8>], earlier: Int, truck: Truck) -> Bool {
-  Bus { bitrate, identifier, limit } = truck.bus
+  Bus { bitrate, id_size, limit } = truck.bus
   words.size == 0
-    or gives_setting(words, bitrate, identifier, limit)
+    or gives_setting(words, bitrate, id_size, limit)
     or (any value in truck.values { gives_value(words, value) })
     or (truck.messages.get(earlier) is some(message) and gives_message(words, message))
     or gives_free(words, truck.free)
@@ -34,7 +34,7 @@ spec fn is_in_truck(words: [List<u8>], earlier: Int, truck: Truck) -> Bool {
 
 spec fn is_in_draft(words: [List<u8>], earlier: Int, draft: Draft) -> Bool {
   words.size == 0
-    or gives_setting(words, draft.bitrate, draft.identifier, draft.limit)
+    or gives_setting(words, draft.bitrate, draft.id_size, draft.limit)
     or (any value in listed(draft.values) { gives_value(words, value) })
     or (draft.messages.get(earlier) is some(message) and gives_message(words, message))
     or gives_free(words, draft.free)
@@ -44,12 +44,12 @@ spec fn is_in_draft(words: [List<u8>], earlier: Int, draft: Draft) -> Bool {
 spec fn gives_setting(
   words: [List<u8>],
   bitrate: Bitrate?,
-  identifier: Identifier?,
+  id_size: IdSize?,
   limit: Limit?,
 ) -> Bool {
   words.size == 2
     and ((is_a("bitrate", words) and bitrate is some(rate) and spells(words[1], rate))
-      or (is_a("identifier", words) and identifier is some(kind) and spells(words[1], kind.bits))
+      or (is_a("identifier", words) and id_size is some(size) and spells(words[1], size.bits))
       or (is_a("limit", words)
         and limit is some(share)
         and spells_quantity(words[1], "%", 2, share)))
@@ -154,7 +154,7 @@ spec fn spells_quantity(word: [u8], unit: [u8], places: Int, number: Int) -> Boo
 // The draft has only been added to.
 spec fn Draft.continues(self, earlier: Draft) -> Bool {
   (earlier.bitrate is none or earlier.bitrate == @bitrate)
-    and (earlier.identifier is none or earlier.identifier == @identifier)
+    and (earlier.id_size is none or earlier.id_size == @id_size)
     and (earlier.limit is none or earlier.limit == @limit)
     and listed(earlier.values).is_prefix_of(listed(@values))
     and earlier.messages.is_prefix_of(@messages)
@@ -188,7 +188,7 @@ proof fn reaches_truck(words: [List<u8>], earlier: Int, draft: Draft, truck: Tru
     truck.messages == draft.messages,
     truck.free == draft.free
   require draft.bitrate == truck.bus.bitrate, draft.limit == truck.bus.limit
-  require draft.identifier is none or draft.identifier == truck.bus.identifier
+  require draft.id_size is none or draft.id_size == truck.bus.id_size
   require has_fields(truck.values, listed(draft.values), draft.fields)
   claim is_in_truck(words, earlier, truck)
 }

@@ -80,5 +80,5 @@ pub proof fn no_less_ahead(
 
 pub proof fn sent_once(bus: Bus, frame: Frame, wait: Size) {
   require is_soon_enough(bus, frame, wait)
-  claim bits_sent(bus, frame, wait) == bus.identifier.wire_bits(frame.length)
+  claim bits_sent(bus, frame, wait) == bus.id_size.wire_bits(frame.length)
 }

@@ -1,8 +1,8 @@
 // Small packing problems, and their best cost, which is found by trying every packing.
 import ../bins { Gap, Item }
+import ../truck { Place, Width }
 import ./samples { Pace }
 import ./week { week_micros }
-import ../truck { Place, Width }
 
 pub data Problem { items: List<Item>, gaps: List<Gap> }
 

@@ -61,10 +61,10 @@ pub data SampleMessage {
 
 pub fn SampleMessage.length(self) -> SampleLength { @stated_length else 8 }
 
-pub table SampleIdentifier | statement: Str  | overhead_bits: Int {
-  unstated                 | ""              | 80
-  short                    | "identifier 11" | 55
-  long                     | "identifier 29" | 80
+pub table SampleIdSize | statement: Str  | overhead_bits: Int {
+  unstated             | ""              | 80
+  short                | "identifier 11" | 55
+  long                 | "identifier 29" | 80
 }
 
 pub table LineEnd | characters: Str {
@@ -80,7 +80,7 @@ pub data Style { line_ends: [LineEnd; 3], is_in_seconds: Bool, are_values_last: 
 
 pub data Sample {
   bitrate: SampleBitrate,
-  identifier: SampleIdentifier,
+  id_size: SampleIdSize,
   limit: Hundredths,
   messages: List<SampleMessage>,
   new_values: List<SampleValue>,
@@ -126,7 +126,7 @@ pub fn Sample.text(self, has_ids: Bool = false) -> Text {
   listed = @listed()
   settings: List<Text> = [
     "bitrate {@bitrate.bits_per_second()}",
-    @identifier.statement,
+    @id_size.statement,
     "limit {decimal(@limit, 2).without_trailing_zeros()}%",
   ]
   values = listed.map(entry => @style.value_line(entry))
