@@ -11,7 +11,8 @@ pub const max_id = 0x1FFF_FFFF
 const week_seconds = 7 * 24 * 60 * 60
 const week_micros = week_seconds * 1_000_000
 
-pub type Period = Int where it >= 1                  // In microseconds.
+pub type Micros = Int where it >= 1                  // A span of time, in microseconds.
+pub type Period = Micros                             // The time from one sending to the next.
 pub type Bitrate = Int where 1 <= it <= max_bitrate  // In bits per second.
 pub type Limit = Int where 0 <= it <= 10_000         // In hundredths of a percent.
 pub type Length = Int where 0 <= it <= frame_bytes   // In bytes of data.

@@ -4,8 +4,8 @@ part proofs/ids
 import ./bus { Bus, Frame, Id, max_id }
 import ./plan { Layout, has_free_id, obeys_id_rules, obeys_rules }
 import ./timing {
-  Traffic, bits_ahead, bits_sent, in_id_order, is_ahead, is_on_time, is_soon_enough, longest_wait,
-  no_less_ahead, one_more_ahead, rank, same_ahead, sent_once, wait_sum,
+  FramesAhead, bits_ahead, bits_sent, in_id_order, is_ahead, is_on_time, is_soon_enough,
+  longest_wait, no_less_ahead, one_more_ahead, rank, same_ahead, sent_once, wait_sum,
 }
 import ./truck { FreeId, Truck, are_given_once, has_distinct_ids }
 
@@ -96,7 +96,7 @@ fn with_highest_ids(truck: Truck, take frames: List<Frame>) -> List<Frame>? {
   }
 
   var messages = in_id_order(frames[..truck.messages.size]), waiting = waiting_by_sender(frames)
-  var ahead = traffic_of(truck.bus, frames)
+  var ahead = all_ahead(truck.bus, frames)
   spec var bound = max_id + 1
   falling = highest_first(truck.free)
   for at, free in falling {
@@ -154,12 +154,12 @@ fn waiting_by_sender(frames: [Frame]) -> Map<Text, List<Size>> {
 // The frame that's being tried is left in, to stand for the one that may have just begun. It has 8
 // bytes too, and counts only once in any wait that leaves it on time. So one search does for every
 // sender, until a frame is removed.
-fn traffic_of(bus: Bus, frames: [Frame]) -> Traffic {
+fn all_ahead(bus: Bus, frames: [Frame]) -> FramesAhead {
   claim result.bus == bus and counts_ahead(result, frames, max_id + 1)
 
-  var traffic = Traffic(bus, blocking: 0)
-  for frame in frames { traffic.add(frame) }
-  traffic
+  var ahead = FramesAhead(bus, blocking: 0)
+  for frame in frames { ahead.add(frame) }
+  ahead
 }
 
 // The messages above this identifier can't hold up any frame that's still waiting for one.
@@ -167,7 +167,7 @@ fn pass_messages_above(
   id: Id,
   frames: [Frame],
   edit messages: List<Size>,
-  edit ahead: Traffic,
+  edit ahead: FramesAhead,
   bound: ProofOnly<Int>,
 ) {
   proved require id < bound
@@ -203,7 +203,7 @@ fn offer(
   free: FreeId,
   edit frames: [Frame],
   edit waiting: Map<Text, List<Size>>,
-  edit ahead: Traffic,
+  edit ahead: FramesAhead,
 ) {
   proved require are_waiting(waiting, frames) and counts_ahead(ahead, frames, free.id + 1)
   proved require every frame in frames { frame.id != free.id }

@@ -134,7 +134,7 @@ fn Draft.add_bin(edit self, sender: Text, bin: Bin, edit number: Int) {
   claim @continues(old self) and every item in bin.items { @has_placed(item.value) }
   claim every gap: Gap {
     every owner: Text {
-      if (old self).can_use(gap, owner) and are_apart(bin.gap, gap) { @can_use(gap, owner) }
+      if (old self).can_use(gap, owner) and are_gaps_apart(bin.gap, gap) { @can_use(gap, owner) }
     }
   }
 

@@ -138,7 +138,7 @@ pub fn Plan.checked(take truck: Truck, take layout: Layout) -> Plan? {
   if not are_periods_needed(truck, layout.frames) { return none }
   if not are_seals_kept(truck, layout) { return none }
   if not are_names_distinct(layout.frames) { return none }
-  if not are_apart(truck.values, layout.places, layout.frames.size) { return none }
+  if not are_fields_apart(truck.values, layout.places, layout.frames.size) { return none }
   if not are_ids_allowed(truck, layout.frames) { return none }
 
   delays = if truck.has_ids() { delays_of(truck.bus, layout.frames) } else { [] }
@@ -221,7 +221,7 @@ fn are_ids_allowed(truck: Truck, frames: [Frame]) -> Bool {
   true
 }
 
-fn are_apart(values: [Value], places: [Place], frame_count: Size) -> Bool {
+fn are_fields_apart(values: [Value], places: [Place], frame_count: Size) -> Bool {
   proved require places.size == values.size
   proved require every i, place in places {
     place.frame < frame_count and place.offset + values[i].width <= frame_bits

@@ -1,6 +1,6 @@
 // Writes a plan out for an engineer: the verdict, who needs new software, and each frame's layout.
 import unicode
-import ./bus { Period, frame_bytes }
+import ./bus { Micros, frame_bytes }
 import ./plan { Plan }
 import ./timing { Delay }
 import ./truck { Offset, Value }
@@ -111,8 +111,8 @@ fn percent(hundredths: i128) -> Text {
   "{hundredths / 100}.{Int(hundredths % 100).zero_pad(2)}%"
 }
 
-fn millis(period: Period) -> Text {
-  "{period / 1000}.{(period % 1000).zero_pad(3)}".without_trailing_zeros() + "ms"
+fn millis(micros: Micros) -> Text {
+  "{micros / 1000}.{(micros % 1000).zero_pad(3)}".without_trailing_zeros() + "ms"
 }
 
 expect percent(5) == "0.05%" and percent(12_340) == "123.40%"

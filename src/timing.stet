@@ -3,14 +3,14 @@
 // Waits are in bit times. README.md gives the formula, and what it assumes of the senders.
 part proofs/timing
 
-import ./bus { Bitrate, Bus, Frame, Period, frame_bytes }
+import ./bus { Bitrate, Bus, Frame, Micros, Period, frame_bytes }
 import ./truck { has_distinct_ids }
 
 const second = 1_000_000  // In microseconds.
 const max_delay = 10 * second
 
 // The longest that a frame can take, rounded up.
-pub type Delay = micros(Period) | late
+pub type Delay = micros(Micros) | late
 
 // The number of periods, or parts of one, in `wait` + 1 bit times.
 pub spec fn sends(bitrate: Bitrate, period: Period, wait: Size) -> Int {
@@ -79,7 +79,7 @@ pub fn delays_of(bus: Bus, frames: [Frame]) -> List<Delay> {
     and every i, frame in frames { is_delay(bus, frames, frame, result[i]) }
 
   var delays = List.filled(frames.size, Delay.late)
-  var ahead = Traffic(bus, blocking: bus.id_size.wire_bits(frame_bytes))
+  var ahead = FramesAhead(bus, blocking: bus.id_size.wire_bits(frame_bytes))
   order = in_id_order(frames)
   spec var bound = 0
   for at, index in order {
@@ -138,7 +138,7 @@ pub fn longest_wait(bus: Bus, frame: Frame) -> Int {
 //
 // On a bus that's nearly full, finding the wait for them can take 100,000 rounds. So frames that
 // share a period are counted together, and each search carries on from what the last one found.
-pub type Traffic {
+pub type FramesAhead {
   pub readonly bus: Bus,
   blocking: Size,
   bits_by_period: Map<Period, Size> = Map(),
@@ -154,17 +154,17 @@ pub type Traffic {
     @blocking + total_bits(@bus.bitrate, @bits_by_period, wait) <= wait
   }
 
-pub spec fn Traffic.due(self, wait: Size) -> Int {
+pub spec fn FramesAhead.due(self, wait: Size) -> Int {
   @blocking + total_bits(@bus.bitrate, @bits_by_period, wait)
 }
 
-pub fn Traffic.new(bus: Bus, blocking: Size) -> Traffic {
+pub fn FramesAhead.new(bus: Bus, blocking: Size) -> FramesAhead {
   claim result.bus == bus and every wait: Size { result.due(wait) == blocking }
 
-  Traffic { bus, blocking }
+  FramesAhead { bus, blocking }
 }
 
-pub fn Traffic.add(edit self, frame: Frame) {
+pub fn FramesAhead.add(edit self, frame: Frame) {
   claim @bus == old @bus and every wait: Size {
     @due(wait) == (old self).due(wait) + bits_sent(@bus, frame, wait)
   }
@@ -174,7 +174,7 @@ pub fn Traffic.add(edit self, frame: Frame) {
 }
 
 // The frame has to have been added.
-pub fn Traffic.remove(edit self, frame: Frame) {
+pub fn FramesAhead.remove(edit self, frame: Frame) {
   claim @bus == old @bus and every wait: Size {
     @due(wait) == (old self).due(wait) - bits_sent(@bus, frame, wait)
   }
@@ -189,7 +189,7 @@ pub fn Traffic.remove(edit self, frame: Frame) {
   @shortest = 0
 }
 
-pub fn Traffic.clears_within(edit self, longest: Int) -> Bool {
+pub fn FramesAhead.clears_within(edit self, longest: Int) -> Bool {
   claim @bus == old @bus and every wait: Size { @due(wait) == (old self).due(wait) }
   claim result == any wait: Size { wait <= longest and @due(wait) <= wait }
 
@@ -199,8 +199,8 @@ pub fn Traffic.clears_within(edit self, longest: Int) -> Bool {
 }
 
 // Returns the wait, unless it's above `longest` or there is none.
-fn Traffic.wait_within(edit self, longest: Int) -> Size? {
-  claim identical(self, Traffic { ..old self, shortest: @shortest })
+fn FramesAhead.wait_within(edit self, longest: Int) -> Size? {
+  claim identical(self, FramesAhead { ..old self, shortest: @shortest })
   claim if result is some(wait) {
     wait == @shortest and wait <= longest and @due(wait) == wait
   } else {
@@ -231,7 +231,7 @@ fn Traffic.wait_within(edit self, longest: Int) -> Size? {
 }
 
 // The bits that can go first in `wait` + 1 bit times.
-fn Traffic.bits_due(self, wait: Size) -> Int {
+fn FramesAhead.bits_due(self, wait: Size) -> Int {
   claim result == @due(wait)
 
   last_micro = ((wait + 1) * second - 1) / @bus.bitrate

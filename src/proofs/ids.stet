@@ -69,9 +69,9 @@ spec fn are_below(indexes: [Size], frames: [Frame], bound: Int) -> Bool {
     }
 }
 
-spec fn counts_ahead(traffic: Traffic, frames: [Frame], bound: Int) -> Bool {
+spec fn counts_ahead(ahead: FramesAhead, frames: [Frame], bound: Int) -> Bool {
   every wait: Size {
-    traffic.due(wait) == bits_ahead(traffic.bus, frames, bound, wait)
+    ahead.due(wait) == bits_ahead(ahead.bus, frames, bound, wait)
   }
 }
 

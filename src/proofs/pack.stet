@@ -31,7 +31,7 @@ spec fn is_spare(
     and is_clear(values, places, frame, offset, offset + gap.width)
 }
 
-spec fn are_apart(first: Gap?, second: Gap?) -> Bool {
+spec fn are_gaps_apart(first: Gap?, second: Gap?) -> Bool {
   if first is some(a) and second is some(b) {
     misses(a.start, a.width, b.start.frame, b.start.offset, b.start.offset + b.width)
   }
@@ -39,7 +39,7 @@ spec fn are_apart(first: Gap?, second: Gap?) -> Bool {
 
 spec fn are_separate(gaps: [Gap]) -> Bool {
   every i in 0..gaps.size {
-    every j in 0..i { are_apart(gaps[i], gaps[j]) }
+    every j in 0..i { are_gaps_apart(gaps[i], gaps[j]) }
   }
 }
 
@@ -146,7 +146,7 @@ proof fn packing_has_the_gaps(bins: [Bin], items: [Item], gaps: [Gap]) {
   }
 
   claim every i in 0..bins.size {
-    every j in 0..i { are_apart(bins[j].gap, bins[i].gap) }
+    every j in 0..i { are_gaps_apart(bins[j].gap, bins[i].gap) }
   }
 
   // The gaps are separate, so it's enough that no two bins have the same one.
