@@ -30,6 +30,9 @@ pub data Frame {
 
 pub fn Frame.data_bits(self) -> Int { 8 * @length }
 
+// For a frame that's known to have an identifier. A new frame has none until one is chosen.
+pub fn Frame.known_id(self) -> Id { @id else panic("each frame has an identifier") }
+
 // The two sizes of CAN identifier. `overhead_bits` is what a frame with no data takes on the cable.
 pub table IdSize | bits: u8 | overhead_bits: u8 | highest: Id | hex_digits: u8 {
   standard       | 11       | 55                | 0x7FF       | 3

@@ -5,7 +5,7 @@ import ./bus { Bus, Frame, Id, max_id }
 import ./plan { Layout, has_free_id, obeys_id_rules, obeys_rules }
 import ./timing {
   FramesAhead, bits_ahead, bits_sent, in_id_order, is_ahead, is_on_time, is_soon_enough,
-  longest_wait, no_less_ahead, one_more_ahead, rank, same_ahead, sent_once, wait_sum,
+  longest_wait, no_less_ahead, one_more_ahead, same_ahead, sent_once, wait_sum,
 }
 import ./truck { FreeId, Truck, are_given_once, has_distinct_ids }
 
@@ -43,8 +43,6 @@ spec fn is_partial_choice(truck: Truck, frames: [Frame], choice: [Frame]) -> Boo
     }
   }
 }
-
-spec fn id_of(frame: Frame) -> Int { frame.id else -1 }
 
 // A truck that gives no identifiers gets none.
 pub fn choose_ids(truck: Truck, take layout: Layout) -> Layout {
@@ -178,10 +176,10 @@ fn pass_messages_above(
     and ahead.bus == old ahead.bus
 
   spec var passed: Int = bound
-  while messages.last() is some(index) and rank(frames[index]) > id {
+  while messages.last() is some(index) and frames[index].known_id() > id {
     invariant id < passed and are_below(messages, frames, passed)
 
-    spec next = id_of(frames[index])
+    spec next = frames[index].known_id()
     prove every i in 0..frames.size {
       i == index or is_ahead(frames[i], next) == is_ahead(frames[i], passed)
     }

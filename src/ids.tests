@@ -10,7 +10,7 @@ fn chosen(statements: Str) -> List<Text> {
   truck = parse_truck("bitrate 250000\nlimit 100%\n{statements}")
   layout = choose_ids(truck, pack(truck))
   expect Plan.checked(truck, layout) is not none
-  layout.frames.map(frame => "{frame.name} {(frame.id else panic("it has one")).hex(1)}")
+  layout.frames.map(frame => "{frame.name} {frame.known_id().hex(1)}")
 }
 
 test "a sender's frames take its own identifiers, in rising order" {
@@ -51,7 +51,7 @@ test "if one new frame has to be late, every sender uses its lowest identifiers"
 
 fn chosen_for(bus: SmallBus) -> List<Int> {
   truck = parse_truck(bus.text())
-  choose_ids(truck, pack(truck)).frames[bus.messages.size..].map(frame => rank(frame))
+  choose_ids(truck, pack(truck)).frames[bus.messages.size..].map(frame => frame.known_id())
 }
 
 // Every way to give each new frame a different free identifier of its sender's, in any order.

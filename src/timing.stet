@@ -90,7 +90,7 @@ pub fn delays_of(bus: Bus, frames: [Frame]) -> List<Delay> {
     }
 
     frame = frames[index]
-    spec id = rank(frame)
+    spec id = frame.known_id()
     prove every i in 0..frames.size { is_ahead(frames[i], bound) == is_ahead(frames[i], id) }
     prove every wait: Size { ahead.due(wait) == wait_sum(bus, frames, id, wait) } by {
       same_ahead(bus, frames, bound, frames, id, wait)
@@ -119,13 +119,11 @@ pub fn in_id_order(frames: [Frame]) -> List<Size> {
   claim every index in result { index < frames.size }
   claim every index in 0..frames.size { result.has(index) }
   claim every i in 0..result.size {
-    every j in 0..i { rank(frames[result[j]]) < rank(frames[result[i]]) }
+    every j in 0..i { frames[result[j]].known_id() < frames[result[i]].known_id() }
   }
 
-  List.filled_by(frames.size, i => Size(i)).sorted_by(i => rank(frames[i]))
+  List.filled_by(frames.size, i => Size(i)).sorted_by(i => frames[i].known_id())
 }
-
-pub fn rank(frame: Frame) -> Int { frame.id else panic("each frame has an identifier") }
 
 // Any longer wait makes the frame late. This is negative if it's late even with none.
 pub fn longest_wait(bus: Bus, frame: Frame) -> Int {

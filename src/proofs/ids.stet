@@ -62,7 +62,7 @@ spec fn are_below(indexes: [Size], frames: [Frame], bound: Int) -> Bool {
     index < frames.size and frames[index].id is some(id) and id < bound
   })
     and (every k in 0..indexes.size {
-      every j in 0..k { id_of(frames[indexes[j]]) < id_of(frames[indexes[k]]) }
+      frames[indexes[k]].id is some(id) and every j in 0..k { is_ahead(frames[indexes[j]], id) }
     })
     and every i, frame in frames {
       if frame.id is some(id) and id < bound { indexes.has(i) }
@@ -114,7 +114,7 @@ proof fn stays_on_time(bus: Bus, before: [Frame], after: [Frame], index: Int) {
   require every i, frame in after {
     frame.period == before[i].period
       and frame.length == before[i].length
-      and if is_ahead(frame, id_of(after[index])) { is_ahead(before[i], id_of(after[index])) }
+      and if after[index].id is some(id) and is_ahead(frame, id) { is_ahead(before[i], id) }
   }
 
   claim is_on_time(bus, after, after[index])
