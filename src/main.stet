@@ -41,7 +41,7 @@ fn make_plan(text: Str) -> Plan {
     fail Failure.bad_input(e.shortages.map(shortage => shortage.message()).join("; "))
   }
 
-  // So the check is only a second line of defense.
+  // The layout is proved to obey the rules, so checking it is only a second line of defense.
   prove obeys_rules(truck, layout) and obeys_id_rules(truck, layout.frames)
   Plan.checked(truck, layout) else panic("the packer proposed a layout that breaks a rule")
 }

@@ -1,4 +1,5 @@
-// The rules that every plan obeys. The packer only proposes a layout, and the check here decides.
+// The rules that every plan obeys. The packer and the choice of identifiers are proved to keep
+// them, and `Plan.checked` checks them again on every run, as a second line of defense.
 import ./bus { Frame, Id, Period, all_divide_week, frame_bits, frame_bytes }
 import ./timing { Delay, delays_of, is_delay, is_on_time }
 import ./truck { FreeId, Place, Truck, Value, field_mask, has_distinct_ids, has_distinct_names }
@@ -113,36 +114,60 @@ pub fn Plan.checked(take truck: Truck, take layout: Layout) -> Plan? {
     == (obeys_rules(old truck, old layout) and obeys_id_rules(old truck, old layout.frames))
   claim if result is some(plan) { plan.truck == old truck and plan.layout == old layout }
 
-  if layout.places.size != truck.values.size { return none }
-  if layout.frames.size < truck.messages.size { return none }
-
-  for i, message in truck.messages {
-    frame = layout.frames[i]
-    if frame.name != message.name or frame.sender != message.sender { return none }
-    if frame.length != message.length or frame.period > message.period { return none }
-    if frame.id != message.id or frame.is_sealed != message.is_sealed { return none }
-  }
-
-  for i in truck.messages.size..layout.frames.size {
-    if layout.frames[i].length != frame_bytes { return none }
-  }
-
-  for i, value in truck.values {
-    place = layout.places[i]
-    frame = try layout.frames.get(place.frame)
-    if frame.sender != value.sender or frame.period > value.period { return none }
-    if place.offset + value.width > frame.data_bits() { return none }
-    if value.in_service is some(fixed) and fixed != place { return none }
-  }
-
-  if not are_periods_needed(truck, layout.frames) { return none }
-  if not are_seals_kept(truck, layout) { return none }
-  if not are_names_distinct(layout.frames) { return none }
-  if not are_fields_apart(truck.values, layout.places, layout.frames.size) { return none }
+  if not passes_layout_checks(truck, layout) { return none }
   if not are_ids_allowed(truck, layout.frames) { return none }
 
   delays = if truck.has_ids() { delays_of(truck.bus, layout.frames) } else { [] }
   Plan { truck, layout, delays }
+}
+
+// There's one check for each line of `obeys_rules`, in the same order.
+fn passes_layout_checks(truck: Truck, layout: Layout) -> Bool {
+  claim result == obeys_rules(truck, layout)
+
+  are_values_carried(truck.values, layout)
+    and are_messages_kept(truck.messages, layout.frames)
+    and are_new_frames_full(truck.messages, layout.frames)
+    and are_periods_needed(truck, layout.frames)
+    and are_seals_kept(truck, layout)
+    and are_names_distinct(layout.frames)
+    and are_fields_apart(truck.values, layout.places, layout.frames.size)
+}
+
+fn are_values_carried(values: [Value], layout: Layout) -> Bool {
+  claim result == carries_every_value(values, layout)
+
+  if layout.places.size != values.size { return false }
+  for i, value in values {
+    place = layout.places[i]
+    frame = layout.frames.get(place.frame) else return false
+    if frame.sender != value.sender or frame.period > value.period { return false }
+    if place.offset + value.width > frame.data_bits() { return false }
+    if value.in_service is some(fixed) and fixed != place { return false }
+  }
+
+  true
+}
+
+fn are_messages_kept(messages: [Frame], frames: [Frame]) -> Bool {
+  claim result == keeps_messages(messages, frames)
+
+  if frames.size < messages.size { return false }
+  for i, message in messages {
+    frame = frames[i]
+    if frame.name != message.name or frame.sender != message.sender { return false }
+    if frame.length != message.length or frame.period > message.period { return false }
+    if frame.id != message.id or frame.is_sealed != message.is_sealed { return false }
+  }
+
+  true
+}
+
+fn are_new_frames_full(messages: [Frame], frames: [Frame]) -> Bool {
+  proved require messages.size <= frames.size
+  claim result == adds_only_full_frames(messages, frames)
+
+  frames[messages.size..].all(frame => frame.length == frame_bytes)
 }
 
 fn are_periods_needed(truck: Truck, frames: [Frame]) -> Bool {
@@ -198,29 +223,6 @@ fn are_names_distinct(frames: [Frame]) -> Bool {
   true
 }
 
-fn are_ids_allowed(truck: Truck, frames: [Frame]) -> Bool {
-  claim result == obeys_id_rules(truck, frames)
-
-  free = Set.of(truck.free)
-  var used = Set<Id>()
-  for at, frame in frames {
-    invariant every id: Id {
-      used.has(id) == any j in 0..at { frames[j].id == id }
-    }
-
-    if (frame.id is not none) != truck.has_ids() { return false }
-    id = frame.id else continue
-    if used.has(id) { return false }
-    if at >= truck.messages.size and not free.has(FreeId { sender: frame.sender, id }) {
-      return false
-    }
-
-    used.add(id)
-  }
-
-  true
-}
-
 fn are_fields_apart(values: [Value], places: [Place], frame_count: Size) -> Bool {
   proved require places.size == values.size
   proved require every i, place in places {
@@ -242,6 +244,29 @@ fn are_fields_apart(values: [Value], places: [Place], frame_count: Size) -> Bool
     mask = field_mask(place.offset, values[i].width)
     if taken[place.frame] & mask != 0 { return false }
     taken[place.frame] |= mask
+  }
+
+  true
+}
+
+fn are_ids_allowed(truck: Truck, frames: [Frame]) -> Bool {
+  claim result == obeys_id_rules(truck, frames)
+
+  free = Set.of(truck.free)
+  var used = Set<Id>()
+  for at, frame in frames {
+    invariant every id: Id {
+      used.has(id) == any j in 0..at { frames[j].id == id }
+    }
+
+    if (frame.id is not none) != truck.has_ids() { return false }
+    id = frame.id else continue
+    if used.has(id) { return false }
+    if at >= truck.messages.size and not free.has(FreeId { sender: frame.sender, id }) {
+      return false
+    }
+
+    used.add(id)
   }
 
   true
