@@ -20,6 +20,9 @@ type Mistake { reason: Text }
 // A field may name a value that's listed later, so fields are looked up at the end.
 type FieldLine { line: Int, value: Text, place: Place }
 
+// The words that may follow a message's period.
+type MessageExtras { bytes: Str?, id: Str?, is_sealed: Bool }
+
 type Draft {
   bitrate: Bitrate? = none,
   id_size: IdSize? = none,
@@ -172,17 +175,15 @@ fn Draft.add_statement(edit self, words: [Str], line: Int) {
       }
     }
     ["message", name, sender, period, ..] => {
-      is_sealed = words[4..].last() is some("sealed")
-      (bytes, id) = length_and_id(words[4..words.size - Int(is_sealed)])
-        else fail Mistake { reason: "expected {usage(words)}" }
+      extras = message_extras(words[4..]) else fail Mistake { reason: "expected {usage(words)}" }
       if @message_lines.has(name) { fail Mistake { reason: "message {name} is listed twice" } }
       message = Frame {
         name: parse_name(name),
         sender: parse_name(sender),
         period: parse_period(period),
-        length: if bytes is some(word) { parse_length(word) } else { frame_bytes },
-        id: if id is some(word) { parse_new_id(word, line, edit @id_lines) } else { none },
-        is_sealed,
+        length: if extras.bytes is some(word) { parse_length(word) } else { frame_bytes },
+        id: if extras.id is some(word) { parse_new_id(word, line, edit @id_lines) } else { none },
+        is_sealed: extras.is_sealed,
       }
 
       @message_lines[name] = line
@@ -200,14 +201,20 @@ fn Draft.add_statement(edit self, words: [Str], line: Int) {
   }
 }
 
-// Tells apart the words after a message's period, either of which may be left out.
-fn length_and_id(words: [Str]) -> (Str?, Str?)? {
+// Tells apart `[BYTES] [ID] [sealed]` from the end, since only the last two are known by their
+// looks. Returns none if there are words left over.
+fn message_extras(words: [Str]) -> MessageExtras? {
+  (before_seal, seal) = cut_last_if(words, word => word == "sealed")
+  (before_id, id) = cut_last_if(before_seal, word => word.starts_with("0x"))
+  if before_id.size > 1 { return none }
+  MessageExtras { bytes: before_id.first(), id, is_sealed: seal is not none }
+}
+
+// Returns the words that are left, and the last one if it matches.
+fn cut_last_if(words: [Str], matches: fn(Str) -> Bool) -> ([Str], Str?) {
   match words {
-    [] => (none, none)
-    [id] if id.starts_with("0x") => (none, id)
-    [bytes] => (bytes, none)
-    [bytes, id] if id.starts_with("0x") => (bytes, id)
-    else => none
+    [.., last] if matches(last) => (words[..words.size - 1], last)
+    else => (words, none)
   }
 }
 
