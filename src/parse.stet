@@ -171,7 +171,7 @@ fn Draft.add_statement(edit self, words: [Str], line: Int) {
         sender: parse_name(sender),
         width: parse_width(width),
         period: parse_period(period),
-        receivers: parse_receivers(words[5..]),
+        receivers: parse_rest_of_value(words[5..]),
       }
     }
     ["message", name, sender, period, ..] => {
@@ -361,29 +361,45 @@ fn parse_name(word: Str) -> Text {
   word
 }
 
+// Reads the rest of a value's line. If that has several mistakes, the first is reported.
+fn parse_rest_of_value(words: [Str]) -> List<Receiver> {
+  claim if succeeds { gives_receivers(words, result) }
+
+  end = find_lost_break(words) else words.size
+  receivers = parse_receivers(words[..end])
+  if words.get(end) is some(word) { fail unexpected(word, "a receiver or a new line") }
+  receivers
+}
+
 fn parse_receivers(words: [Str]) -> List<Receiver> {
   claim if succeeds { gives_receivers(words, result) }
 
-  var receivers = List<Receiver>(), seen = Set<Text>(), follows_keyword = false
+  var receivers = List<Receiver>(), seen = Set<Text>()
   for word in words {
     name = word.trim_prefix("+")
-
-    // If a line break is lost, the next statement could otherwise pass for more receivers. Its
-    // period or an ID gives it away, or else a number after its keyword, which may be joined to a
-    // name.
-    if micros_in(name) is not none
-        or is_like_id(name)
-        or (follows_keyword and name.get(0) is some('0'..='9')) {
-      fail unexpected(word, "a receiver or a new line")
-    }
-
-    if ends_with_keyword(name) { follows_keyword = true }
     if seen.has(name) { fail Mistake { reason: "receiver {name} is listed twice" } }
     seen.add(name)
     receivers.push(Receiver { name: parse_name(name), is_added: word.starts_with("+") })
   }
 
   receivers
+}
+
+// If a line break is lost, the next statement could pass for more receivers. This finds the first
+// word that gives it away: a period, an ID, or a number after its keyword, which may be joined to a
+// name.
+fn find_lost_break(words: [Str]) -> Size? {
+  claim if result is some(at) { at < words.size }
+
+  var follows_keyword = false
+  for at, word in words {
+    name = word.trim_prefix("+")
+    if micros_in(name) is not none or is_like_id(name) { return at }
+    if follows_keyword and name.get(0) is some('0'..='9') { return at }
+    if ends_with_keyword(name) { follows_keyword = true }
+  }
+
+  none
 }
 
 fn is_like_id(word: Str) -> Bool {

@@ -220,6 +220,12 @@ test "a receiver's name may be nearly an identifier, or begin with a digit after
   expect complaint("value air brakes 8 1s {each("0x", "0X1", "0x1g", "free 4wd")}") == "nothing"
 }
 
+test "of two mistakes among a value's receivers, the earlier is reported" {
+  expect complaint("value air brakes 8 1s dash dash 10ms") == "11: receiver dash is listed twice"
+  expect complaint("value air brakes 8 1s dash 10ms dash")
+    == `11: expected a receiver or a new line, but found "10ms"`
+}
+
 // Between them, these break every rule about a receiver's name.
 fn odd_names() -> List<Text> {
   pieces: List<Text> = ["dash", "field", "0x", "1", "10", "2.5", "ms", "s", "a", "-", "%"]
