@@ -449,8 +449,8 @@ fn parse_width(word: Str) -> Width {
 }
 
 fn parse_offset(word: Str, message: Str) -> Offset {
-  if number_in(word, 0, frame_bits - 1) is some(offset) { return offset }
-  fail Mistake { reason: unexpected(word, "an offset from 0 to 63").reason + " in {message}" }
+  number_in(word, 0, frame_bits - 1)
+    else fail unexpected(word, "an offset from 0 to 63", context: " in {message}")
 }
 
 fn parse_length(word: Str) -> Length {
@@ -486,6 +486,7 @@ fn quantity(word: Str, unit: Str, places: u8) -> Int? {
   number_in(whole + fraction.pad_end(places, '0'), 0, Int.max_value())
 }
 
-fn unexpected(word: Str, wanted: Str) -> Mistake {
-  Mistake { reason: "expected {wanted}, but found \"{word}\"" }
+// `context` is added to the end of the reason.
+fn unexpected(word: Str, wanted: Str, context: Str = "") -> Mistake {
+  Mistake { reason: "expected {wanted}, but found \"{word}\"{context}" }
 }
