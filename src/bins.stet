@@ -42,8 +42,19 @@ pub data Bin { gap: Gap?, items: List<Item> = [] }
 
 pub fn Bin.capacity(self) -> Width { @gap?.width else frame_bits }
 
-// A new frame with no items isn't sent, and gets 0.
-fn Bin.period(self) -> Int { @gap?.period else @items.first()?.period else 0 }
+pub fn Bin.used_bits(self) -> Int { @items.sum(item => Int(item.width)) }
+
+pub fn Bin.spare_bits(self) -> Int { @capacity() - @used_bits() }
+
+// A new frame with no items isn't sent.
+pub fn Bin.is_empty_frame(self) -> Bool { @gap is none and @items.is_empty() }
+
+pub fn Bin.is_empty_gap(self) -> Bool { @gap is not none and @items.is_empty() }
+
+pub fn Bin.adds_frame(self) -> Bool { @gap is none and not @items.is_empty() }
+
+// This is none for an empty frame.
+pub fn Bin.period(self) -> Period? { @gap?.period else @items.first()?.period }
 
 // The items fit, and the bin is sent often enough for all of them.
 pub spec fn Bin.is_valid(self) -> Bool {
@@ -99,8 +110,6 @@ spec fn Bin.could_take(self, items: [Item]) -> Bool {
     and total_width(@items) + total_width(items) <= @capacity()
     and every item in items { period <= item.period }
 }
-
-pub fn Bin.adds_frame(self) -> Bool { @gap is none and not @items.is_empty() }
 
 // The frames that this bin adds to the bus in a week.
 pub fn Bin.traffic(self) -> Size {
@@ -176,29 +185,30 @@ pub fn first_fill(items: [Item], gaps: [Gap]) -> List<Bin> {
 
 // Moves all of a new frame's items to another bin, wherever they fit there together. One pass from
 // the fastest bin to the slowest is enough: a frame that's kept only gets fuller, as do the bins
-// that had no room for it. Empty frames are dropped.
+// that had no room for it. Empty frames are dropped, and the rest are left in that order.
 pub fn drop_needless_frames(bins: [Bin]) -> List<Bin> {
   proved require every bin in bins { bin.is_valid() }
   claim is_repacking(result, bins) and has_no_needless_frame(result)
+  claim are_in_order(result)
 
   var kept = List<Bin>(), spaces = Spaces {}
-  in_order = bins.sorted_by(bin => (bin.period(), bin.gap is none))
+  in_order = fastest_first(bins.filter(bin => not bin.is_empty_frame()))
   for at, bin in in_order {
     invariant is_repacking(kept, in_order[..at])
     invariant spaces.has_all_room(kept)
     invariant at == in_order.size or every earlier in kept { comes_before(earlier, in_order[at]) }
-    invariant every earlier in kept { earlier.gap is not none or earlier.items.size > 0 }
+    invariant every earlier in kept { not earlier.is_empty_frame() }
+    invariant are_in_order(kept)
 
     // A frame is only kept if no earlier bin has room for it, and no later one is any faster.
     invariant has_no_needless_frame(kept)
 
-    used = bin.items.sum(item => Int(item.width))
-    if bin.gap is none and used == 0 { continue }
+    used = bin.used_bits()
     if bin.gap is none and spaces.remove_tightest(used) is some((host, spare)) {
       kept[host].add_all(bin.items)
       if spare > used { spaces.add(host, spare - used) }
     } else {
-      if used < bin.capacity() { spaces.add(kept.size, bin.capacity() - used) }
+      if bin.spare_bits() > 0 { spaces.add(kept.size, bin.spare_bits()) }
       kept.push(bin)
     }
   }
@@ -206,10 +216,30 @@ pub fn drop_needless_frames(bins: [Bin]) -> List<Bin> {
   kept
 }
 
-// A gap comes before any new frame that it's sent often enough for.
+fn fastest_first(take bins: List<Bin>) -> List<Bin> {
+  proved require every bin in bins { not bin.is_empty_frame() }
+  claim is_permutation(result, old bins) and are_in_order(result)
+
+  bins.sort_with((first, second) => {
+    first.period() is some(a)
+      and second.period() is some(b)
+      and (a, first.gap is none) < (b, second.gap is none)
+  })
+
+  bins
+}
+
+pub spec fn are_in_order(bins: [Bin]) -> Bool {
+  every i in 0..bins.size {
+    every j in 0..i { comes_before(bins[j], bins[i]) }
+  }
+}
+
+// The faster bin comes first, and a gap before any new frame that it's sent often enough for.
 spec fn comes_before(first: Bin, second: Bin) -> Bool {
-  first.period() < second.period()
-    or (first.period() == second.period() and (first.gap is not none or second.gap is none))
+  first.period() is some(a)
+    and second.period() is some(b)
+    and (a < b or (a == b and (first.gap is not none or second.gap is none)))
 }
 
 fn Bin.add_all(edit self, items: [Item]) {

@@ -100,7 +100,7 @@ type Search {
 }
   claim @slots.size > 0 and every slot in @slots { slot.is_valid() }
   claim every at: Size {
-    @in_play.has(at) == (at < @slots.size and is_in_play(@slots[at].bin))
+    @in_play.has(at) == (at < @slots.size and not @slots[at].bin.is_empty_gap())
   }
   claim @slots[@slots.size - 1].bin.gap is none  // So there's always a slot in play.
 
@@ -113,13 +113,11 @@ fn Search.steps_per_round(self) -> Int {
   var by_items = 0, by_bins = 0
   for slot in @slots {
     tally(edit by_items, steps_per_item * slot.bin.items.size)
-    if is_in_play(slot.bin) { tally(edit by_bins, steps_per_item * ordinary_bin) }
+    if not slot.bin.is_empty_gap() { tally(edit by_bins, steps_per_item * ordinary_bin) }
   }
 
   min(by_items, by_bins)
 }
-
-fn is_in_play(bin: Bin) -> Bool { bin.gap is none or not bin.items.is_empty() }
 
 // What each of two bins gives the other. A bin has at most 64 items, so `leaving` has a bit for
 // each. `spare` is the room that the bins are left with, and `sends` is the fastest moved item's.
@@ -154,20 +152,16 @@ fn Search.new(start: [Bin], seed: Int) -> Search {
   proved require every bin in start { bin.is_valid() }
   claim is_repacking(bins_of(result.slots), start)
 
-  var bins = start.filter(bin => bin.gap is not none or not bin.items.is_empty())
+  var bins = start.filter(bin => not bin.is_empty_frame())
   spec kept = bins
   bins.grow_by(spare_frames, Bin { gap: none })
   proof empty_frames_change_nothing(bins, kept)
   prove is_repacking(bins, start)
-  slots = bins.map(bin => Slot {
-    bin,
-    spare: bin.capacity() - bin.items.sum(item => Int(item.width)),
-    strain: strain(bin),
-  })
+  slots = bins.map(bin => Slot { bin, spare: bin.spare_bits(), strain: strain(bin) })
 
   var in_play = Set<Size>()
   for at, bin in bins {
-    if is_in_play(bin) { in_play.add(at) }
+    if not bin.is_empty_gap() { in_play.add(at) }
   }
 
   Search {
@@ -228,8 +222,8 @@ fn Search.step(edit self, heat: F64) {
     edit slot = @slots[pair[side]]
     tally(edit @traffic, @drafts[side].traffic() - slot.bin.traffic())
     tally(edit @frames, Int(@drafts[side].adds_frame()) - Int(slot.bin.adds_frame()))
-    if not is_in_play(slot.bin) { @in_play.add(pair[side]) }
-    if not is_in_play(@drafts[side]) { @in_play.swap_remove(pair[side]) }
+    if slot.bin.is_empty_gap() { @in_play.add(pair[side]) }
+    if @drafts[side].is_empty_gap() { @in_play.swap_remove(pair[side]) }
     swap(edit slot.bin, edit @drafts[side])
     slot.spare = trade.spare[side]
     slot.strain = strains[side]

@@ -4,8 +4,8 @@ part proofs/pack
 
 import parallel
 import ./bins {
-  Bin, Gap, Item, drop_needless_frames, first_fill, has_no_needless_frame, is_packing, is_usable,
-  least_traffic, tally, times_packed, times_used, total_width, usable_gaps,
+  Bin, Gap, Item, are_in_order, drop_needless_frames, first_fill, has_no_needless_frame, is_packing,
+  is_usable, least_traffic, tally, times_packed, times_used, total_width, usable_gaps,
 }
 import ./bus { Frame, Period }
 import ./improve { improve }
@@ -70,17 +70,16 @@ fn Sender.with_usable_gaps(self) -> Sender {
   Sender { ..self, gaps: usable_gaps(@gaps, @items) }
 }
 
-// The bins are in order of their fastest items.
+// The fastest bins come first, since new frames are numbered in that order.
 fn Sender.packing(self) -> List<Bin> {
   // Any gap that the search sees changes its course, so it mustn't see one that's of no use.
   proved require every gap in @gaps { is_usable(gap, @items) }
   claim is_packing(result, @items, @gaps)
-  claim has_no_needless_frame(result)
+  claim has_no_needless_frame(result) and are_in_order(result)
   claim never panics except [tally]
   claim terminates
 
-  bins = improve(first_fill(@items, @gaps), least_traffic(@items, @gaps))
-  drop_needless_frames(bins).sorted_by(bin => bin.items.first()?.period else 0)
+  drop_needless_frames(improve(first_fill(@items, @gaps), least_traffic(@items, @gaps)))
 }
 
 fn Draft.new(truck: Truck) -> Draft {

@@ -93,7 +93,7 @@ proof fn finds_a_set_bit(mask: u64, from: Int) {
 
 proof fn empty_frames_change_nothing(bins: [Bin], start: [Bin]) {
   require start.is_prefix_of(bins)
-  require every i in start.size..bins.size { bins[i].gap is none and bins[i].items.size == 0 }
+  require every i in start.size..bins.size { bins[i].is_empty_frame() }
   claim every item: Item { times_packed(bins, item) == times_packed(start, item) }
   claim every gap: Gap { times_used(bins, gap) == times_used(start, gap) }
 
