@@ -21,15 +21,16 @@ const ordinary_bin = 8   // The items in a frame of single bytes.
 const spare_frames = 2   // Empty frames, for when it pays to split one.
 const fill_weight = 0.6  // The part of the strain that rewards full bins.
 
-// Stops early if the traffic gets down to `goal`, which has to leave no choice in the number of
-// frames. The result may have empty bins.
-pub fn improve(take bins: List<Bin>, goal: Int) -> List<Bin> {
+// `bound` is what `least_traffic` gives. The search stops as soon as the traffic is down to that,
+// and doesn't go on to look for fewer frames. It needn't, since all the packings that meet the
+// bound have the same number. The result may have empty bins.
+pub fn improve(take bins: List<Bin>, bound: Int) -> List<Bin> {
   proved require every bin in bins { bin.is_valid() }
   claim is_repacking(result, old bins)
 
   for seed, heat in heats {
-    if total_traffic(bins) <= goal { break }
-    bins = anneal(bins, goal, heat, seed)
+    if total_traffic(bins) <= bound { break }
+    bins = anneal(bins, bound, heat, seed)
   }
 
   bins
@@ -41,7 +42,7 @@ fn total_traffic(bins: [Bin]) -> Int {
   traffic
 }
 
-fn anneal(take best: List<Bin>, goal: Int, heat: F64, seed: Int) -> List<Bin> {
+fn anneal(take best: List<Bin>, bound: Int, heat: F64, seed: Int) -> List<Bin> {
   proved require every bin in best { bin.is_valid() }
   claim is_repacking(result, old best)
 
@@ -56,7 +57,7 @@ fn anneal(take best: List<Bin>, goal: Int, heat: F64, seed: Int) -> List<Bin> {
     if search.cost() < least or (search.cost() == least and remaining == 0) {
       least = search.cost()
       best = search.slots.map(slot => slot.bin)
-      if search.traffic <= goal { break }
+      if search.traffic <= bound { break }
     }
   }
 
