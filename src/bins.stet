@@ -1,6 +1,7 @@
 // One sender's packing problem, with the offsets left out. Each run of spare bits in a message in
 // service is a bin, and so is each new frame. Only the new frames add to the traffic.
 import ./bus { Period, frame_bits, sends_per_week }
+import ./spaces { Spaces }
 import ./truck { Place, Width }
 
 // A new value. `value` is its index in the truck's list, and `sends` is how many times a week it
@@ -116,43 +117,13 @@ pub fn Bin.traffic(self) -> Size {
   if @gap is none and @items.first() is some(fastest) { fastest.sends } else { 0 }
 }
 
-// Every count in the packer that grows with the input goes through here, which is the only place
-// where it can panic. The largest is the traffic, which has room for 15 million frames at 1us.
-pub fn tally(edit count: Int, more: Int) {
-  count = count.checked_add(more) else panic("a sender has too many values")
-}
-
-// No packing has less traffic than this. For each period, it counts the new frames that have to be
-// at least that fast, going by the bits to carry, and by the values too wide to share a frame.
-// So a packing with just this traffic has just those frames, and none could have fewer.
-pub fn least_traffic(items: [Item], gaps: [Gap]) -> Int {
-  by_period = gaps.sorted_by(gap => gap.period)
-  var next_gap = 0, excess_bits = 0, excess_wide = 0, frames = 0, traffic = 0
-  for item in items.sorted_by(item => item.period) {
-    while by_period.get(next_gap) is some(gap) and gap.period <= item.period {
-      excess_bits -= gap.width
-      excess_wide -= Int(gap.width > frame_bits / 2)
-      next_gap += 1
-    }
-
-    excess_bits += item.width
-    excess_wide += Int(item.width > frame_bits / 2)
-    if max(excess_bits.ceil_div(frame_bits), excess_wide) > frames {
-      frames += 1
-      tally(edit traffic, item.sends)
-    }
-  }
-
-  traffic
-}
-
 // Takes the items from the fastest to the slowest, and puts each in the tightest space that it
 // fits. In that order, a bin that's sent often enough for one item will do for all that follow.
 pub fn first_fill(items: [Item], gaps: [Gap]) -> List<Bin> {
   claim is_packing(result, items, gaps)
 
   var bins = gaps.sorted_by(gap => gap.period).map(gap => Bin { gap })
-  var spaces = Spaces {}, next_gap = 0
+  var spaces = Spaces(), next_gap = 0
   by_period = items.sorted_by(item => (item.period, -item.width))
   prove is_fastest_first(by_period)
   for at, item in by_period {
@@ -191,7 +162,7 @@ pub fn drop_needless_frames(bins: [Bin]) -> List<Bin> {
   claim is_repacking(result, bins) and has_no_needless_frame(result)
   claim are_in_order(result)
 
-  var kept = List<Bin>(), spaces = Spaces {}
+  var kept = List<Bin>(), spaces = Spaces()
   in_order = fastest_first(bins.filter(bin => not bin.is_empty_frame()))
   for at, bin in in_order {
     invariant is_repacking(kept, in_order[..at])
@@ -254,81 +225,4 @@ fn Bin.add_all(edit self, items: [Item]) {
 
   @items.extend(items)
   @items.sort_by(item => item.period)
-}
-
-// The bins that have room, filed by how much. Slot n has those with n + 1 spare bits, and bit n of
-// `occupied` says whether there are any, so finding the tightest takes no search.
-type Spaces {
-  slots: List<List<Size>> = List.filled(frame_bits, List<Size>()),
-  occupied: u64 = 0,
-  filed: ProofOnly<SpecMap<Int, Int>> = proof_only(SpecMap<Int, Int>()),  // Each bin's spare bits.
-}
-  claim @slots.size == frame_bits
-  claim every n, slot in @slots { has_bit(@occupied, n) == (slot.size > 0) }
-  claim every n, slot in @slots {
-    every i, bin in slot {
-      @filed.get(bin) == n + 1 and every j in 0..i { slot[j] != bin }
-    }
-  }
-  claim every bin: Size {
-    if @filed.get(bin) is some(spare) { 1 <= spare <= frame_bits and @slots[spare - 1].has(bin) }
-  }
-
-// Each bin is filed under the room that it has, if it has any, and nothing else is filed.
-spec fn Spaces.has_all_room(self, bins: [Bin]) -> Bool {
-  every bin: Size {
-    if bin < bins.size and total_width(bins[bin].items) < bins[bin].capacity() {
-      @filed.get(bin) is some(spare)
-        and total_width(bins[bin].items) + spare == bins[bin].capacity()
-    } else {
-      @filed.get(bin) is none
-    }
-  }
-}
-
-// Each bin that's filed has the room that it's filed under, and will do for this period.
-spec fn Spaces.are_open(self, bins: [Bin], period: Int) -> Bool {
-  every bin: Size {
-    if @filed.get(bin) is some(spare) {
-      bin < bins.size
-        and total_width(bins[bin].items) + spare == bins[bin].capacity()
-        and is_often_enough(bins[bin].gap, period)
-    }
-  }
-}
-
-spec fn Spaces.leaves_gaps_from(self, first: Int, bins: [Bin]) -> Bool {
-  every i, bin in bins {
-    if i >= first and bin.gap is not none { bin.items.size == 0 and @filed.get(i) is none }
-  }
-}
-
-fn Spaces.add(edit self, bin: Size, spare: Width) {
-  proved require @filed.get(bin) is none
-  claim identical(@filed, (old @filed).with_entry(bin, spare))
-
-  @slots[spare - 1].push(bin)
-  @occupied |= u64(1) << (spare - 1)
-  @filed = proof_only(@filed.with_entry(bin, spare))
-}
-
-// Returns a bin with at least `width` spare bits, and how many it has.
-fn Spaces.remove_tightest(edit self, width: Width) -> (Size, Width)? {
-  claim if result is some((bin, spare)) {
-    spare >= width
-      and (old @filed).get(bin) == spare
-      and identical(@filed, (old @filed).without(bin))
-  } else {
-    identical(@filed, old @filed) and every bin: Size {
-      if @filed.get(bin) is some(spare) { spare < width }
-    }
-  }
-
-  large_enough = @occupied >> (width - 1)
-  if large_enough == 0 { return none }
-  slot = width - 1 + large_enough.trailing_zeros()
-  bin = @slots[slot].pop() else panic("an occupied slot has a bin")
-  if @slots[slot].is_empty() { @occupied ^= u64(1) << slot }
-  @filed = proof_only(@filed.without(bin))
-  (bin, slot + 1)
 }

@@ -8,10 +8,11 @@ part proofs/improve
 
 import random
 import ./bins {
-  Bin, Gap, Item, is_fastest_first, is_often_enough, is_repacking, tally, times_packed, times_used,
+  Bin, Gap, Item, is_fastest_first, is_often_enough, is_repacking, times_packed, times_used,
   total_width,
 }
 import ./bus { frame_bits }
+import ./tally { tally }
 
 // The search makes one round at each starting heat. In trials, large packings gained the most from
 // cool rounds, and small ones needed a hot round to get out of a dead end.

@@ -1,4 +1,5 @@
-import ./bins { Gap, first_fill, least_traffic }
+import ./bins { Gap, first_fill }
+import ./bound { least_traffic }
 import ./test_helpers/exhaustive { Problem, small_problem }
 import ./test_helpers/samples { Pace }
 import ./test_helpers/week { week_micros }

@@ -5,13 +5,15 @@ part proofs/pack
 import parallel
 import ./bins {
   Bin, Gap, Item, are_in_order, drop_needless_frames, first_fill, has_no_needless_frame, is_packing,
-  is_usable, least_traffic, tally, times_packed, times_used, total_width, usable_gaps,
+  is_usable, times_packed, times_used, total_width, usable_gaps,
 }
+import ./bound { least_traffic }
 import ./bus { Frame, Period }
 import ./improve { improve }
 import ./plan {
   Layout, adds_only_full_frames, keeps_messages, obeys_rules, speeds_up_only_as_needed,
 }
+import ./tally { tally }
 import ./truck {
   Place, Truck, Value, are_disjoint, field_mask, fits, has_distinct_names, is_clear, marks_fields,
   misses, past_end_mask, places_in_service, unmarked_bits_are_clear,

@@ -1,6 +1,8 @@
+import ./bins { first_fill }
 import ./test_helpers/exhaustive { small_problem }
 import ./test_helpers/samples { Pace }
 import ./test_helpers/week { week_micros }
+import ./truck { Place, Width }
 
 fn weekly_items(widths: [Width]) -> List<Item> {
   List.filled_by(widths.size, i => Item(i, widths[i], week_micros))
