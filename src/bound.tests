@@ -1,4 +1,4 @@
-import ./bins { first_fill }
+import ./first_fill { first_fill }
 import ./test_helpers/exhaustive { small_problem }
 import ./test_helpers/samples { Pace }
 import ./test_helpers/week { week_micros }

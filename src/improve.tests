@@ -1,5 +1,6 @@
-import ./bins { Gap, first_fill }
+import ./bins { Gap }
 import ./bound { least_traffic }
+import ./first_fill { first_fill }
 import ./test_helpers/exhaustive { Problem, small_problem }
 import ./test_helpers/samples { Pace }
 import ./test_helpers/week { week_micros }

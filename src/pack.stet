@@ -4,12 +4,13 @@ part proofs/pack
 
 import parallel
 import ./bins {
-  Bin, Gap, Item, are_in_order, drop_needless_frames, first_fill, has_no_needless_frame, is_packing,
-  is_usable, times_packed, times_used, total_width, usable_gaps,
+  Bin, Gap, Item, is_packing, is_usable, times_packed, times_used, total_width, usable_gaps,
 }
 import ./bound { least_traffic }
 import ./bus { Frame, Period }
+import ./first_fill { first_fill }
 import ./improve { improve }
+import ./needless { are_in_order, drop_needless_frames, has_no_needless_frame }
 import ./plan {
   Layout, adds_only_full_frames, keeps_messages, obeys_rules, speeds_up_only_as_needed,
 }
