@@ -7,7 +7,7 @@ import ./bins {
   Bin, Gap, Item, is_packing, is_usable, times_packed, times_used, total_width, usable_gaps,
 }
 import ./bound { least_traffic }
-import ./bus { Frame, Period }
+import ./bus { Frame, Period, frame_bits }
 import ./first_fill { first_fill }
 import ./improve { improve }
 import ./needless { are_in_order, drop_needless_frames, has_no_needless_frame }
@@ -21,7 +21,9 @@ import ./truck {
 }
 
 // Senders never share a frame, so each is a problem of its own.
-type Sender { name: Text, items: List<Item> = [], gaps: List<Gap> = [] }
+type Sender { name: Text, items: List<Item>, gaps: List<Gap> }
+  // Any gap that the search sees changes its course, so it mustn't see one that's of no use.
+  claim every gap in @gaps { is_usable(gap, @items) }
 
 // A layout that obeys the rules so far, though some values have no place yet.
 type Draft { frames: List<Frame>, names: Set<Text>, places: List<Place?>, truck: ProofOnly<Truck> }
@@ -43,7 +45,7 @@ pub fn pack(truck: Truck) -> Layout {
   claim every i in truck.messages.size..result.frames.size { result.frames[i].id is none }
 
   var draft = Draft(truck)
-  senders = group_by_sender(truck, draft.frames).map(sender => sender.with_usable_gaps())
+  senders = group_by_sender(truck.values, draft.frames)
   packings = parallel.map(senders, sender => sender.packing())
   for index, sender in senders {
     invariant every k in 0..index {
@@ -60,23 +62,8 @@ pub fn pack(truck: Truck) -> Layout {
   draft.into_layout()
 }
 
-fn Sender.with_usable_gaps(self) -> Sender {
-  claim result.name == @name and result.items == @items
-  claim every gap: Gap {
-    result.gaps.has(gap) == (@gaps.has(gap) and is_usable(gap, @items))
-  }
-
-  claim if are_separate(@gaps) { are_separate(result.gaps) }
-  claim never panics
-  claim terminates
-
-  Sender { ..self, gaps: usable_gaps(@gaps, @items) }
-}
-
 // The fastest bins come first, since new frames are numbered in that order.
 fn Sender.packing(self) -> List<Bin> {
-  // Any gap that the search sees changes its course, so it mustn't see one that's of no use.
-  proved require every gap in @gaps { is_usable(gap, @items) }
   claim is_packing(result, @items, @gaps)
   claim has_no_needless_frame(result) and are_in_order(result)
   claim never panics except [tally]
@@ -181,71 +168,115 @@ fn frames_in_service(truck: Truck) -> List<Frame> {
   frames
 }
 
-fn group_by_sender(truck: Truck, frames: [Frame]) -> List<Sender> {
-  proved require are_carried(truck.values, places_in_service(truck.values), frames)
+// Returns the senders that have a new value, in the order of their first.
+fn group_by_sender(values: [Value], frames: [Frame]) -> List<Sender> {
+  proved require are_carried(values, places_in_service(values), frames)
   claim never panics
   claim terminates
   claim every i, sender in result {
-    sender.is_part_of(truck.values, frames) and every j in 0..i { result[j].name != sender.name }
+    sender.is_part_of(values, frames) and every j in 0..i { result[j].name != sender.name }
   }
 
-  claim every i, value in truck.values {
+  claim every i, value in values {
     if value.in_service is none {
-      any sender in result { sender.has_value(i) }
+      any sender in result { has_value(sender.items, i) }
     }
   }
 
-  // Sealing one message leaves the others open: the search gets all of their spare bits.
-  claim every sender in result { sender.has_all_gaps(truck.values, frames, frames.size) }
+  // Sealing one message leaves the others open: the search gets all the spare bits that it can use.
+  claim every sender in result { sender.has_all_usable_runs(values, frames) }
 
-  var senders = Map<Text, Sender>(), taken = List.filled(frames.size, u64(0))
-  for index, value in truck.values {
-    invariant every name, sender in senders {
-      sender.name == name and sender.gaps.size == 0 and sender.is_part_of(truck.values, frames)
-    }
+  items = items_by_sender(values)
+  gaps = gaps_by_sender(items.keys(), values, frames)
+  var senders = List<Sender>()
+  for name, own in items {
+    senders.push(Sender { name, items: own, gaps: usable_gaps(gaps[name], own) })
+  }
 
-    invariant has_new_values(senders, truck.values, index)
-    invariant taken.size == frames.size and marks_fields(taken, truck.values, index)
-    invariant marks_only_fields(taken, truck.values)
+  senders
+}
 
-    if value.in_service is some(place) {
-      taken[place.frame] |= field_mask(place.offset, value.width)
-    } else {
-      edit sender = senders.get_or_insert_by(value.sender, () => Sender { name: value.sender })
-      sender.items.push(Item(index, value.width, value.period))
+fn items_by_sender(values: [Value]) -> Map<Text, List<Item>> {
+  claim every sender, own in result {
+    every item in own { is_new_value(item, sender, values) }
+  }
+
+  claim has_new_values(result, values, values.size)
+
+  var items = Map<Text, List<Item>>()
+  for index, value in values {
+    invariant has_new_values(items, values, index)
+
+    if value.in_service is none {
+      items.get_or_insert(value.sender, []).push(Item(index, value.width, value.period))
     }
   }
 
+  items
+}
+
+// Returns the runs of spare bits that each of these senders has, in messages that aren't sealed.
+fn gaps_by_sender(senders: [Text], values: [Value], frames: [Frame]) -> Map<Text, List<Gap>> {
+  proved require are_carried(values, places_in_service(values), frames)
+  claim every sender in senders { result.has(sender) }
+  claim every sender, own in result {
+    are_spare(own, sender, values, frames)
+      and has_all_runs(own, sender, values, frames, frames.size)
+  }
+
+  taken = bits_in_service(values, frames.size)
+  var gaps = Map.of(senders, sender => (sender, List<Gap>()))
   for index, frame in frames {
-    invariant every name, sender in senders {
-      sender.name == name
-        and sender.is_part_of(truck.values, frames)
-        and every gap in sender.gaps { gap.start.frame < index }
+    invariant every sender in senders { gaps.has(sender) }
+    invariant every sender, own in gaps {
+      are_spare(own, sender, values, frames) and every gap in own { gap.start.frame < index }
     }
 
-    invariant has_new_values(senders, truck.values, truck.values.size)
-    invariant every _, sender in senders { sender.has_all_gaps(truck.values, frames, index) }
+    invariant every sender, own in gaps { has_all_runs(own, sender, values, frames, index) }
 
     if frame.is_sealed { continue }
-    edit sender = senders.get(frame.sender) else continue
-    gaps = find_gaps(index, frame.period, taken[index] | past_end_mask(frame.length))
-    prove every gap in gaps {
-      is_spare(gap, frame.sender, truck.values, places_in_service(truck.values), frames)
+    edit own = gaps.get(frame.sender) else continue
+    found = find_gaps(index, frame.period, taken[index] | past_end_mask(frame.length))
+    prove every gap in found {
+      is_spare(gap, frame.sender, values, places_in_service(values), frames)
     } by {
-      unmarked_bits_are_clear(taken, truck.values, gap.start, gap.width)
+      unmarked_bits_are_clear(taken, values, gap.start, gap.width)
     }
 
     prove every run: Gap {
       if run.start.frame == index
-          and is_spare(run, frame.sender, truck.values, places_in_service(truck.values), frames) {
+          and is_spare(run, frame.sender, values, places_in_service(values), frames) {
         avoids(run, taken[index] | past_end_mask(frame.length))
       }
     }
 
-    sender.gaps.append(gaps)
+    own.append(found)
   }
 
-  senders.values()
+  gaps
+}
+
+// Returns a mask for each frame, of the bits that its values in service have.
+fn bits_in_service(values: [Value], frame_count: Size) -> List<u64> {
+  proved require every value in values {
+    if value.in_service is some(place) {
+      place.frame < frame_count and place.offset + value.width <= frame_bits
+    }
+  }
+
+  claim result.size == frame_count
+  claim marks_fields(result, values, values.size) and marks_only_fields(result, values)
+
+  var taken = List.filled(frame_count, u64(0))
+  for index, value in values {
+    invariant taken.size == frame_count and marks_fields(taken, values, index)
+    invariant marks_only_fields(taken, values)
+
+    place = value.in_service else continue
+    taken[place.frame] |= field_mask(place.offset, value.width)
+  }
+
+  taken
 }
 
 // The runs of bits that aren't `taken` in a frame.

@@ -51,23 +51,42 @@ spec fn is_new_value(item: Item, sender: Text, values: [Value]) -> Bool {
     and value.period == item.period
 }
 
+spec fn are_spare(gaps: [Gap], sender: Text, values: [Value], frames: [Frame]) -> Bool {
+  are_separate(gaps) and every gap in gaps {
+    is_spare(gap, sender, values, places_in_service(values), frames)
+  }
+}
+
 spec fn Sender.is_part_of(self, values: [Value], frames: [Frame]) -> Bool {
-  are_separate(@gaps)
-    and (every item in @items { is_new_value(item, @name, values) })
-    and every gap in @gaps {
-      is_spare(gap, @name, values, places_in_service(values), frames)
-    }
+  are_spare(@gaps, @name, values, frames)
+    and every item in @items { is_new_value(item, @name, values) }
 }
 
-spec fn Sender.has_value(self, value: Int) -> Bool {
-  any item in @items { item.value == value }
-}
-
-// Each run of spare bits that the sender has in the first `count` frames is inside one of its gaps.
-spec fn Sender.has_all_gaps(self, values: [Value], frames: [Frame], count: Int) -> Bool {
+// Each run of the sender's spare bits that one of its items could use is inside one of its gaps.
+spec fn Sender.has_all_usable_runs(self, values: [Value], frames: [Frame]) -> Bool {
   every run: Gap {
-    if run.start.frame < count and is_spare(run, @name, values, places_in_service(values), frames) {
+    if is_spare(run, @name, values, places_in_service(values), frames) and is_usable(run, @items) {
       is_inside_one(run, @gaps)
+    }
+  }
+}
+
+spec fn has_value(items: [Item], value: Int) -> Bool {
+  any item in items { item.value == value }
+}
+
+// Each run of spare bits that the sender has in the first `count` frames is inside one of the gaps.
+spec fn has_all_runs(
+  gaps: [Gap],
+  sender: Text,
+  values: [Value],
+  frames: [Frame],
+  count: Int,
+) -> Bool {
+  every run: Gap {
+    if run.start.frame < count
+        and is_spare(run, sender, values, places_in_service(values), frames) {
+      is_inside_one(run, gaps)
     }
   }
 }
@@ -93,10 +112,10 @@ spec fn marks_only_fields(taken: [u64], values: [Value]) -> Bool {
   }
 }
 
-spec fn has_new_values(senders: Map<Text, Sender>, values: [Value], count: Int) -> Bool {
+spec fn has_new_values(items: Map<Text, List<Item>>, values: [Value], count: Int) -> Bool {
   every i, value in values {
     if i < count and value.in_service is none {
-      senders.get(value.sender) is some(sender) and sender.has_value(i)
+      items.get(value.sender) is some(own) and has_value(own, i)
     }
   }
 }
