@@ -14,28 +14,6 @@ pub fn Item.new(value: Size, width: Width, period: Period) -> Item {
 // A run of spare bits in a message that's sent at this period.
 pub data Gap { start: Place, width: Width, period: Period }
 
-// The gap is wide enough and sent often enough for one of these items.
-pub spec fn is_usable(gap: Gap, items: [Item]) -> Bool {
-  any item in items { item.width <= gap.width and gap.period <= item.period }
-}
-
-pub fn usable_gaps(gaps: [Gap], items: [Item]) -> List<Gap> {
-  claim result == gaps.filter(gap => is_usable(gap, items))
-
-  // The longest period among the items of each width, or 0 if there are none.
-  var slowest = [0; frame_bits + 1]
-  for at, item in items {
-    invariant every done in items[..at] { done.period <= slowest[done.width] }
-    invariant every width, period in slowest {
-      period == 0 or any done in items[..at] { done.width == width and done.period == period }
-    }
-
-    slowest[item.width] = max(slowest[item.width], item.period)
-  }
-
-  gaps.filter(gap => slowest[..gap.width + 1].any(period => gap.period <= period))
-}
-
 // A bin with no gap is a new frame. The items are kept in order of period, so a new frame is sent
 // at its first item's period.
 pub data Bin { gap: Gap?, items: List<Item> = [] }

@@ -3,12 +3,14 @@
 part proofs/pack
 
 import parallel
-import ./bins {
-  Bin, Gap, Item, is_packing, is_usable, times_packed, times_used, total_width, usable_gaps,
-}
+import ./bins { Bin, Gap, Item, is_packing, total_width }
 import ./bound { least_traffic }
-import ./bus { Frame, Period, frame_bits }
+import ./bus { Frame }
 import ./first_fill { first_fill }
+import ./gaps {
+  are_gaps_apart, are_separate, are_spare, fields_fit, gaps_by_sender, is_inside_one, is_spare,
+  is_usable, usable_gaps,
+}
 import ./improve { improve }
 import ./needless { are_in_order, drop_needless_frames, has_no_needless_frame }
 import ./plan {
@@ -16,8 +18,7 @@ import ./plan {
 }
 import ./tally { tally }
 import ./truck {
-  Place, Truck, Value, are_disjoint, field_mask, fits, has_distinct_names, is_clear, marks_fields,
-  misses, past_end_mask, places_in_service, unmarked_bits_are_clear,
+  Place, Truck, Value, are_disjoint, fits, has_distinct_names, is_clear, places_in_service,
 }
 
 // Senders never share a frame, so each is a problem of its own.
@@ -170,7 +171,7 @@ fn frames_in_service(truck: Truck) -> List<Frame> {
 
 // Returns the senders that have a new value, in the order of their first.
 fn group_by_sender(values: [Value], frames: [Frame]) -> List<Sender> {
-  proved require are_carried(values, places_in_service(values), frames)
+  proved require fields_fit(values, frames)
   claim never panics
   claim terminates
   claim every i, sender in result {
@@ -213,117 +214,6 @@ fn items_by_sender(values: [Value]) -> Map<Text, List<Item>> {
   }
 
   items
-}
-
-// Returns the runs of spare bits that each of these senders has, in messages that aren't sealed.
-fn gaps_by_sender(senders: [Text], values: [Value], frames: [Frame]) -> Map<Text, List<Gap>> {
-  proved require are_carried(values, places_in_service(values), frames)
-  claim every sender in senders { result.has(sender) }
-  claim every sender, own in result {
-    are_spare(own, sender, values, frames)
-      and has_all_runs(own, sender, values, frames, frames.size)
-  }
-
-  taken = bits_in_service(values, frames.size)
-  var gaps = Map.of(senders, sender => (sender, List<Gap>()))
-  for index, frame in frames {
-    invariant every sender in senders { gaps.has(sender) }
-    invariant every sender, own in gaps {
-      are_spare(own, sender, values, frames) and every gap in own { gap.start.frame < index }
-    }
-
-    invariant every sender, own in gaps { has_all_runs(own, sender, values, frames, index) }
-
-    if frame.is_sealed { continue }
-    edit own = gaps.get(frame.sender) else continue
-    found = find_gaps(index, frame.period, taken[index] | past_end_mask(frame.length))
-    prove every gap in found {
-      is_spare(gap, frame.sender, values, places_in_service(values), frames)
-    } by {
-      unmarked_bits_are_clear(taken, values, gap.start, gap.width)
-    }
-
-    prove every run: Gap {
-      if run.start.frame == index
-          and is_spare(run, frame.sender, values, places_in_service(values), frames) {
-        avoids(run, taken[index] | past_end_mask(frame.length))
-      }
-    }
-
-    own.append(found)
-  }
-
-  gaps
-}
-
-// Returns a mask for each frame, of the bits that its values in service have.
-fn bits_in_service(values: [Value], frame_count: Size) -> List<u64> {
-  proved require every value in values {
-    if value.in_service is some(place) {
-      place.frame < frame_count and place.offset + value.width <= frame_bits
-    }
-  }
-
-  claim result.size == frame_count
-  claim marks_fields(result, values, values.size) and marks_only_fields(result, values)
-
-  var taken = List.filled(frame_count, u64(0))
-  for index, value in values {
-    invariant taken.size == frame_count and marks_fields(taken, values, index)
-    invariant marks_only_fields(taken, values)
-
-    place = value.in_service else continue
-    taken[place.frame] |= field_mask(place.offset, value.width)
-  }
-
-  taken
-}
-
-// The runs of bits that aren't `taken` in a frame.
-fn find_gaps(frame: Size, period: Period, taken: u64) -> List<Gap> {
-  claim are_separate(result)
-  claim every gap in result {
-    gap.start.frame == frame and gap.period == period and avoids(gap, taken)
-  }
-
-  claim every run: Gap {
-    if run.start.frame == frame and avoids(run, taken) { is_inside_one(run, result) }
-  }
-
-  var gaps = List<Gap>(), spare = ~taken
-  while spare != 0 {
-    decreases 64 - spare.trailing_zeros()
-    invariant spare & taken == 0 and are_separate(gaps)
-    invariant every gap in gaps {
-      gap.start.frame == frame
-        and gap.period == period
-        and avoids(gap, taken)
-        and gap.start.offset + gap.width <= spare.trailing_zeros()
-    }
-
-    invariant every run: Gap {
-      if run.start.frame == frame and avoids(run, taken) {
-        is_inside_one(run, gaps) or avoids(run, ~spare)
-      }
-    }
-
-    offset = spare.trailing_zeros()
-    width = (~(spare >> offset)).trailing_zeros()
-    proof lowest_run(spare, taken, offset, width)
-    prove every run: Gap {
-      if avoids(run, ~spare) {
-        (offset <= run.start.offset and run.start.offset + run.width <= offset + width)
-          or avoids(run, ~(spare ^ field_mask(offset, width)))
-      }
-    } by {
-      lowest_run_is_whole(spare, offset, width, run)
-    }
-
-    gaps.push(Gap { start: Place { frame, offset }, width, period })
-    spare ^= field_mask(offset, width)
-  }
-
-  gaps
 }
 
 fn next_name(sender: Str, edit number: Int, names_in_use: Set<Text>) -> Text {
