@@ -1,30 +1,19 @@
-// Proposes a layout for a truck. It's proved to obey the rules, and still goes through
-// `Plan.checked`.
+// Lays a truck out, by giving each sender's bins their frames and offsets. The layout is proved to
+// obey the rules, and still goes through `Plan.checked`.
 part proofs/pack
 
 import parallel
 import ./bins { Bin, Gap, Item, is_packing, total_width }
-import ./bound { least_traffic }
 import ./bus { Frame }
-import ./first_fill { first_fill }
-import ./gaps {
-  are_gaps_apart, are_separate, are_spare, fields_fit, gaps_by_sender, is_inside_one, is_spare,
-  is_usable, usable_gaps,
-}
-import ./improve { improve }
-import ./needless { are_in_order, drop_needless_frames, has_no_needless_frame }
+import ./gaps { are_gaps_apart, are_separate, is_spare }
 import ./plan {
   Layout, adds_only_full_frames, keeps_messages, obeys_rules, speeds_up_only_as_needed,
 }
+import ./senders { Sender, group_by_sender, is_new_value }
 import ./tally { tally }
 import ./truck {
   Place, Truck, Value, are_disjoint, fits, has_distinct_names, is_clear, places_in_service,
 }
-
-// Senders never share a frame, so each is a problem of its own.
-type Sender { name: Text, items: List<Item>, gaps: List<Gap> }
-  // Any gap that the search sees changes its course, so it mustn't see one that's of no use.
-  claim every gap in @gaps { is_usable(gap, @items) }
 
 // A layout that obeys the rules so far, though some values have no place yet.
 type Draft { frames: List<Frame>, names: Set<Text>, places: List<Place?>, truck: ProofOnly<Truck> }
@@ -61,16 +50,6 @@ pub fn pack(truck: Truck) -> Layout {
   }
 
   draft.into_layout()
-}
-
-// The fastest bins come first, since new frames are numbered in that order.
-fn Sender.packing(self) -> List<Bin> {
-  claim is_packing(result, @items, @gaps)
-  claim has_no_needless_frame(result) and are_in_order(result)
-  claim never panics except [tally]
-  claim terminates
-
-  drop_needless_frames(improve(first_fill(@items, @gaps), least_traffic(@items, @gaps)))
 }
 
 fn Draft.new(truck: Truck) -> Draft {
@@ -167,53 +146,6 @@ fn frames_in_service(truck: Truck) -> List<Frame> {
   }
 
   frames
-}
-
-// Returns the senders that have a new value, in the order of their first.
-fn group_by_sender(values: [Value], frames: [Frame]) -> List<Sender> {
-  proved require fields_fit(values, frames)
-  claim never panics
-  claim terminates
-  claim every i, sender in result {
-    sender.is_part_of(values, frames) and every j in 0..i { result[j].name != sender.name }
-  }
-
-  claim every i, value in values {
-    if value.in_service is none {
-      any sender in result { has_value(sender.items, i) }
-    }
-  }
-
-  // Sealing one message leaves the others open: the search gets all the spare bits that it can use.
-  claim every sender in result { sender.has_all_usable_runs(values, frames) }
-
-  items = items_by_sender(values)
-  gaps = gaps_by_sender(items.keys(), values, frames)
-  var senders = List<Sender>()
-  for name, own in items {
-    senders.push(Sender { name, items: own, gaps: usable_gaps(gaps[name], own) })
-  }
-
-  senders
-}
-
-fn items_by_sender(values: [Value]) -> Map<Text, List<Item>> {
-  claim every sender, own in result {
-    every item in own { is_new_value(item, sender, values) }
-  }
-
-  claim has_new_values(result, values, values.size)
-
-  var items = Map<Text, List<Item>>()
-  for index, value in values {
-    invariant has_new_values(items, values, index)
-
-    if value.in_service is none {
-      items.get_or_insert(value.sender, []).push(Item(index, value.width, value.period))
-    }
-  }
-
-  items
 }
 
 fn next_name(sender: Str, edit number: Int, names_in_use: Set<Text>) -> Text {

@@ -14,40 +14,6 @@ spec fn are_carried(values: [Value], places: [Place?], frames: [Frame]) -> Bool 
   }
 }
 
-spec fn is_new_value(item: Item, sender: Text, values: [Value]) -> Bool {
-  values.get(item.value) is some(value)
-    and value.in_service is none
-    and value.sender == sender
-    and value.width == item.width
-    and value.period == item.period
-}
-
-spec fn Sender.is_part_of(self, values: [Value], frames: [Frame]) -> Bool {
-  are_spare(@gaps, @name, values, frames)
-    and every item in @items { is_new_value(item, @name, values) }
-}
-
-// Each run of the sender's spare bits that one of its items could use is inside one of its gaps.
-spec fn Sender.has_all_usable_runs(self, values: [Value], frames: [Frame]) -> Bool {
-  every run: Gap {
-    if is_spare(run, @name, values, places_in_service(values), frames) and is_usable(run, @items) {
-      is_inside_one(run, @gaps)
-    }
-  }
-}
-
-spec fn has_value(items: [Item], value: Int) -> Bool {
-  any item in items { item.value == value }
-}
-
-spec fn has_new_values(items: Map<Text, List<Item>>, values: [Value], count: Int) -> Bool {
-  every i, value in values {
-    if i < count and value.in_service is none {
-      items.get(value.sender) is some(own) and has_value(own, i)
-    }
-  }
-}
-
 spec fn Draft.can_use(self, gap: Gap, sender: Text) -> Bool {
   is_spare(gap, sender, @truck.values, @places, @frames)
 }
