@@ -85,11 +85,12 @@ pub fn gaps_by_sender(senders: [Text], values: [Value], frames: [Frame]) -> Map<
   taken = bits_in_service(values, frames)
   var gaps = Map.of(senders, sender => (sender, List<Gap>()))
   for index, frame in frames {
-    invariant every sender in senders { gaps.has(sender) }
+    // The gaps so far are all in earlier frames, so this frame's can't meet them.
     invariant every sender, own in gaps {
       are_spare(own, sender, values, frames) and every gap in own { gap.start.frame < index }
     }
 
+    // No run of spare bits in an earlier frame has been missed.
     invariant every sender, own in gaps { has_all_runs(own, sender, values, frames, index) }
 
     if frame.is_sealed { continue }
@@ -121,10 +122,7 @@ fn bits_in_service(values: [Value], frames: [Frame]) -> List<u64> {
   claim marks_fields(result, values, values.size) and marks_only_fields(result, values)
 
   var taken = List.filled(frames.size, u64(0))
-  for index, value in values {
-    invariant taken.size == frames.size and marks_fields(taken, values, index)
-    invariant marks_only_fields(taken, values)
-
+  for value in values {
     place = value.in_service else continue
     taken[place.frame] |= field_mask(place.offset, value.width)
   }

@@ -214,7 +214,6 @@ fn offer(
 
   edit own = waiting.get(free.sender) else return
   index = own.last() else return
-  prove is_last_waiting(frames, index)
   prove every i in 0..frames.size {
     if can_take(ahead.bus, frames, i, free) { i == index }
   }

@@ -222,17 +222,14 @@ proof fn break_becomes_lf(mark: [u8], rest: [u8]) {
   require mark == "\n" or mark == "\r\n" or (mark == "\r" and not rest.starts_with("\n"))
   claim with_only_lf(mark + rest) == "\n" + with_only_lf(rest)
 
-  spec partly = rest.replace("\r\n", "\n")
   if mark == "\n" {
     keeps_start(mark, rest)
   } else if mark == "\r\n" {
     // The first replacement makes it an LF, which the second leaves alone.
     replace_first(rest, mark, "\n")
-    replace_skips("\n", partly, "\r", "\n")
   } else {
     // A lone CR is left for the second replacement.
     replace_skips(mark, rest, "\r\n", "\n")
-    replace_first(partly, mark, "\n")
   }
 }
 
